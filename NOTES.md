@@ -1,0 +1,15 @@
+# Notes
+
+## Open questions
+- SPEC.md doesn't say where to look for an uncovered spot. The caller may name a region, and
+  otherwise it's the smallest box around all the boxes.
+- SPEC.md doesn't say how large a volume may be. It's an Int, so the most is 2^63 - 1.
+
+## Rules that must always hold
+1. Every volume is exact. One that's too large is reported, and never wraps or gets rounded.
+2. Each covered spot is counted once, under the number of boxes that cover it, so the totals by
+   depth add up to the union.
+3. Removing a box lowers the union by exactly its sole contribution.
+4. A region is declared covered only when no volume is left over.
+5. A spot that's reported as uncovered is inside the region, and in no box.
+6. Boxes that merely touch never count as overlapping.
