@@ -30,6 +30,8 @@ pub fn Span.is_empty(self) -> Bool { @from == @to }
 
 pub fn Span.overlaps(self, other: Span) -> Bool { max(@from, other.from) < min(@to, other.to) }
 
+pub fn Span.covers(self, other: Span) -> Bool { @from <= other.from and other.to <= @to }
+
 // Makes a region from a (from, to) pair for each axis.
 pub fn Region.new(bounds: [(Int, Int)]) -> Region fails InvalidBounds {
   claim fails == (bounds.is_empty() or bounds.any(((from, to)) => from > to))

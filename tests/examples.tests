@@ -1,0 +1,48 @@
+// Cases that were worked out by hand.
+import boxunion { LabeledBox, MixedDimensions, Overflow, Region, union_volume }
+
+const least = Int.min_value()
+const most = Int.max_value()
+
+fn box(bounds: [(Int, Int)]) -> LabeledBox { LabeledBox("box", bounds) }
+
+test "what two boxes share is counted once" {
+  expect union_volume([box([(0, 4), (0, 4)]), box([(2, 6), (2, 6)])]) == 28
+  expect union_volume([box([(0, 2), (0, 2), (0, 2)]), box([(1, 3), (1, 3), (1, 3)])]) == 15
+}
+
+test "only what's inside the region is counted" {
+  boxes = [box([(0, 4), (0, 4)]), box([(2, 6), (2, 6)])]
+  expect union_volume(boxes, Region([(3, 9), (0, 5)])) == 11
+  expect union_volume(boxes, Region([(6, 9), (0, 9)])) == 0
+  expect union_volume(boxes, Region([(3, 3), (0, 9)])) == 0
+}
+
+test "no boxes, or flat ones, have no volume" {
+  expect union_volume([]) == 0
+  expect union_volume([], Region([(least, most), (least, most)])) == 0
+  expect union_volume([box([(least, most), (least, most), (5, 5)])]) == 0
+}
+
+test "boxes need the same dimensions as each other and the region" {
+  line = box([(0, 1)])
+  square = box([(0, 1), (0, 1)])
+  expect union_volume([line, square]) fails MixedDimensions { index: 1, found: 2, expected: 1 }
+  expect union_volume([line], square.bounds) fails MixedDimensions {
+    index: 0,
+    found: 1,
+    expected: 2,
+  }
+}
+
+test "a union is exact up to the largest Int, and reported beyond it" {
+  expect union_volume([box([(0, most)]), box([(0, most)]), box([(5, 9)])]) == most
+  expect union_volume([box([(0, most)]), box([(-5, -4)])]) fails Overflow {}
+  expect union_volume([box([(least, most)])]) fails Overflow {}
+}
+
+test "a huge region or box is no overflow if the answer fits" {
+  corners = [box([(least, least + 2), (least, least + 3)]), box([(most - 1, most), (0, 4)])]
+  expect union_volume(corners) == 10
+  expect union_volume([box([(least, most), (least, most)])], Region([(0, 2), (0, 3)])) == 6
+}
