@@ -32,10 +32,56 @@ pub fn LabeledBox.new(take label: Text, bounds: [(Int, Int)]) -> LabeledBox fail
   LabeledBox { label, bounds: Region.new(bounds) }
 }
 
+// The volume that one box covers and no other does, which the union would lose without it.
+pub data Share { label: Text, volume: Int }
+
+// The volume that exactly `depth` boxes cover.
+pub data Layer { depth: Int, volume: Int }
+
+pub data Report {
+  // The region that was measured.
+  within: Region,
+  // The volume that at least one box covers.
+  union: Int,
+  // One for each depth from 1 to the deepest that there is, in order.
+  layers: List<Layer>,
+  // One for each box, in the order of the boxes.
+  shares: List<Share>,
+}
+
+// Works out everything. If you only need a part of it, the functions below are much faster.
+pub fn measure(boxes: [LabeledBox], within: Region? = none) -> Report
+    fails MixedDimensions | Overflow {
+  space = region_to_measure(boxes, within)
+  totals = division.measure(bounds_of(boxes), space, depth_limit: Int.max_value())
+  Report {
+    within: space,
+    union: totals.union,
+    layers: List.filled_by(totals.by_depth.size, at => Layer {
+      depth: at + 1,
+      volume: totals.by_depth[at],
+    }),
+    shares: label_shares(boxes, totals.sole),
+  }
+}
+
 // Returns the volume that at least one box covers.
 pub fn union_volume(boxes: [LabeledBox], within: Region? = none) -> Int
     fails MixedDimensions | Overflow {
-  division.union_volume(boxes.map(box => box.bounds), region_to_measure(boxes, within))
+  division.measure(bounds_of(boxes), region_to_measure(boxes, within), depth_limit: 1).union
+}
+
+// Returns what each box covers alone, in the order of the boxes. It fails if the union overflows.
+pub fn sole_shares(boxes: [LabeledBox], within: Region? = none) -> List<Share>
+    fails MixedDimensions | Overflow {
+  totals = division.measure(bounds_of(boxes), region_to_measure(boxes, within), depth_limit: 2)
+  label_shares(boxes, totals.sole)
+}
+
+fn bounds_of(boxes: [LabeledBox]) -> List<Region> { boxes.map(box => box.bounds) }
+
+fn label_shares(boxes: [LabeledBox], volumes: [Int]) -> List<Share> {
+  List.filled_by(boxes.size, at => Share { label: boxes[at].label, volume: volumes[at] })
 }
 
 // Also checks that every box has that region's dimensions.

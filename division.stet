@@ -10,68 +10,112 @@ type Piece { box: Int, short_axes: Int }
 
 type Cut { axis: Int, at: Int }
 
+// The boxes that span a cell: how many there are, and which one it is if there's only one.
+type Cover { depth: Int = 0, last_box: Int = 0 }
+
+pub data Totals {
+  union: Int,
+  // Item i is the volume that exactly i + 1 boxes cover. The item for the depth limit also has all
+  // that's deeper.
+  by_depth: List<Int>,
+  // The volume that each box covers alone. It takes a depth limit of 2 or more to tell.
+  sole: List<Int>,
+}
+
 type Division {
   // The spans of every box, one box after another.
   spans: List<Span>,
+  depth_limit: Int,
   cell: Region,
+  totals: Totals,
   // A stack, with the pieces of each cell above those of the cell that it was cut from.
   pieces: List<Piece> = [],
   // Scratch space for choosing a cut.
   faces: List<Int> = [],
-  union: Int = 0,
 }
 
-// Returns the volume of the part of `within` that the boxes cover.
-pub fn union_volume(boxes: [Region], within: Region) -> Int fails Overflow {
-  var division = Division { spans: boxes.flat_map(box => box.spans), cell: within }
-  var depth = 0
+// Measures what the boxes cover of `within`. A cell that `depth_limit` boxes span isn't divided any
+// further, which saves most of the work if the boxes overlap a lot.
+pub fn measure(boxes: [Region], within: Region, depth_limit: Int) -> Totals fails Overflow {
+  require depth_limit > 0
+
+  var division = Division {
+    spans: boxes.flat_map(box => box.spans),
+    depth_limit,
+    cell: within,
+    totals: Totals { union: 0, by_depth: [], sole: List.filled(boxes.size, 0) },
+  }
+
+  var cover = Cover {}
   for box, bounds in boxes {
     if not bounds.overlaps(within) { continue }
 
     var short_axes = 0
     for axis, span in bounds.spans { short_axes += Int(not span.covers(within.spans[axis])) }
-    if short_axes == 0 { depth += 1 } else { division.pieces.push(Piece { box, short_axes }) }
+    division.keep(Piece { box, short_axes }, edit cover)
   }
 
-  division.visit(0, depth, 0)
-  division.union
+  division.visit(0, cover, 0)
+  division.totals
+}
+
+// Adds a box that overlaps the current cell to its pieces, or to its cover if it spans the cell.
+fn Division.keep(edit self, piece: Piece, edit cover: Cover) {
+  if piece.short_axes > 0 {
+    @pieces.push(piece)
+  } else {
+    cover = Cover { depth: cover.depth + 1, last_box: piece.box }
+  }
+}
+
+// Counts some volume that `depth` boxes cover. No other total can be more than the union, so only
+// that needs a check, as long as it's added to first.
+fn Division.count(edit self, depth: Int, volume: Int) fails Overflow {
+  @totals.union = @totals.union.checked_add(volume) else fail Overflow {}
+  counted_depth = min(depth, @depth_limit)
+  @totals.by_depth.grow_to(counted_depth, 0)
+  @totals.by_depth[counted_depth - 1] += volume
 }
 
 fn Division.span(self, piece: Piece, axis: Int) -> Span {
   @spans[piece.box * @cell.dimensions() + axis]
 }
 
-// Measures the current cell, whose pieces start at `first` and which `depth` other boxes span. If
-// it has to be cut, it's the turn of `axis`.
-fn Division.visit(edit self, first: Int, depth: Int, axis: Int) fails Overflow {
-  if depth > 0 {
-    @union = @union.checked_add(@cell.volume()) else fail Overflow {}
-    return
-  }
-
-  if @pieces.size == first { return }
+// Measures the current cell, whose pieces start at `first`. If it has to be cut, it's the turn of
+// `axis`.
+fn Division.visit(edit self, first: Int, cover: Cover, axis: Int) fails Overflow {
+  if @pieces.size == first or cover.depth >= @depth_limit { return @count_whole_cell(cover) }
 
   cut = @choose_cut(first, axis)
   whole = @cell.spans[cut.axis]
-  @visit_half(first, depth, cut.axis, Span { from: whole.from, to: cut.at })
-  @visit_half(first, depth, cut.axis, Span { from: cut.at, to: whole.to })
+  @visit_half(first, cover, cut.axis, Span { from: whole.from, to: cut.at })
+  @visit_half(first, cover, cut.axis, Span { from: cut.at, to: whole.to })
+}
+
+fn Division.count_whole_cell(edit self, cover: Cover) fails Overflow {
+  // An uncovered cell is in no total, so it may be of any size.
+  if cover.depth == 0 { return }
+
+  volume = @cell.volume()
+  @count(cover.depth, volume)
+  if cover.depth == 1 { @totals.sole[cover.last_box] += volume }
 }
 
 // Narrows the current cell to `half` on one axis, measures that, and puts the cell back.
-fn Division.visit_half(edit self, first: Int, depth: Int, axis: Int, half: Span) fails Overflow {
+fn Division.visit_half(edit self, first: Int, cover: Cover, axis: Int, half: Span) fails Overflow {
   whole = replace(edit @cell.spans[axis], half)
   end = @pieces.size
-  var half_depth = depth
+  var half_cover = cover
   for at in first..end {
     piece = @pieces[at]
     span = @span(piece, axis)
     if not span.overlaps(half) { continue }
 
     short_axes = piece.short_axes - Int(span.covers(half) and not span.covers(whole))
-    if short_axes == 0 { half_depth += 1 } else { @pieces.push(Piece { ..piece, short_axes }) }
+    @keep(Piece { ..piece, short_axes }, edit half_cover)
   }
 
-  @visit(end, half_depth, (axis + 1) % @cell.dimensions())
+  @visit(end, half_cover, (axis + 1) % @cell.dimensions())
   @pieces.truncate(end)
   @cell.spans[axis] = whole
 }

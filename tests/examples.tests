@@ -1,5 +1,7 @@
 // Cases that were worked out by hand.
-import boxunion { LabeledBox, MixedDimensions, Overflow, Region, union_volume }
+import boxunion {
+  LabeledBox, Layer, MixedDimensions, Overflow, Region, Share, measure, sole_shares, union_volume,
+}
 
 const least = Int.min_value()
 const most = Int.max_value()
@@ -45,4 +47,44 @@ test "a huge region or box is no overflow if the answer fits" {
   corners = [box([(least, least + 2), (least, least + 3)]), box([(most - 1, most), (0, 4)])]
   expect union_volume(corners) == 10
   expect union_volume([box([(least, most), (least, most)])], Region([(0, 2), (0, 3)])) == 6
+}
+
+test "a report has the volume at each depth, and each box's share" {
+  report = measure([
+    LabeledBox("low", [(0, 4), (0, 4)]),
+    LabeledBox("high", [(2, 6), (2, 6)]),
+    LabeledBox("inner", [(3, 5), (3, 4)]),
+  ])
+
+  expect report.within == Region([(0, 6), (0, 6)])
+  expect report.union == 28
+  expect report.layers == [
+    Layer { depth: 1, volume: 23 },
+    Layer { depth: 2, volume: 4 },
+    Layer { depth: 3, volume: 1 },
+  ]
+  expect report.shares == [
+    Share { label: "low", volume: 12 },
+    Share { label: "high", volume: 11 },
+    Share { label: "inner", volume: 0 },
+  ]
+}
+
+test "boxes that merely touch are never two deep" {
+  report = measure([box([(0, 2), (0, 2)]), box([(2, 4), (0, 2)]), box([(4, 5), (2, 3)])])
+  expect report.layers == [Layer { depth: 1, volume: 9 }]
+  expect report.shares.map(share => share.volume) == [4, 4, 1]
+}
+
+test "twins contribute nothing alone, even under one label" {
+  twins = [box([(0, 3), (0, 2)]), box([(0, 3), (0, 2)])]
+  expect measure(twins).layers == [Layer { depth: 1, volume: 0 }, Layer { depth: 2, volume: 6 }]
+  expect sole_shares(twins).map(share => share.volume) == [0, 0]
+}
+
+test "a flat box has a share of nothing, and doesn't stretch the region" {
+  report = measure([box([(9, 9), (0, 50)]), box([(0, 3), (0, 2)])])
+  expect report.within == Region([(0, 3), (0, 2)])
+  expect report.shares.map(share => share.volume) == [0, 6]
+  expect measure([]).within.is_empty() and measure([]).layers.is_empty()
 }

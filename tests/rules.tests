@@ -1,12 +1,58 @@
 // The rules in NOTES.md, tried on random scenes.
-import boxunion { Overflow, union_volume }
+import boxunion { Overflow, measure, sole_shares, union_volume }
 import ./model { Scale, random_scene, volume_where }
 
-test "the union is the model's, and overflows just when that does" (seed: Int, scale: Scale) {
+test "every volume is the model's, and overflows just when the union does" (
+  seed: Int,
+  scale: Scale,
+) {
   scene = random_scene(seed, scale)
-  if volume_where(scene.cells(), covering => covering.size > 0) is some(volume) {
-    expect union_volume(scene.boxes, scene.within) == volume
-  } else {
+  cells = scene.cells()
+  union = volume_where(cells, covering => covering.size > 0) else {
+    expect measure(scene.boxes, scene.within) fails Overflow {}
     expect union_volume(scene.boxes, scene.within) fails Overflow {}
+    expect sole_shares(scene.boxes, scene.within) fails Overflow {}
+    return
+  }
+
+  report = measure(scene.boxes, scene.within)
+  expect report.union == union and union_volume(scene.boxes, scene.within) == union
+
+  expect report.layers.size == (cells.map(cell => cell.covering.size).max() else 0)
+  for at, layer in report.layers {
+    expect layer.depth == at + 1
+    expect layer.volume == volume_where(cells, covering => covering.size == at + 1)
+  }
+
+  expect report.shares.map(share => share.label) == scene.boxes.map(box => box.label)
+  expect sole_shares(scene.boxes, scene.within) == report.shares
+  for index, share in report.shares {
+    expect share.volume == volume_where(cells, covering => covering == [index])
+  }
+}
+
+test "the layers add up to the union, and weighted by depth to the boxes' volumes" (seed: Int) {
+  boxes = random_scene(seed, :small).boxes
+  report = measure(boxes)
+  expect report.layers.sum(layer => layer.volume) == report.union
+  expect report.layers.sum(layer => layer.depth * layer.volume)
+    == boxes.sum(box => box.bounds.volume())
+}
+
+test "removing a box lowers the union by exactly its sole contribution" (seed: Int) {
+  boxes = random_scene(seed, :small).boxes
+  report = measure(boxes)
+  for index, share in report.shares {
+    var others = copy boxes
+    _ = others.remove(index)
+    expect union_volume(others) == report.union - share.volume
+  }
+}
+
+test "two boxes are two deep just when they overlap" (seed: Int) {
+  boxes = random_scene(seed, :small).boxes
+  for at in 1..boxes.size {
+    is_two_deep = measure(boxes[at - 1..at + 1]).layers.size == 2
+    expect is_two_deep == boxes[at - 1].bounds.overlaps(boxes[at].bounds)
   }
 }
