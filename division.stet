@@ -3,6 +3,7 @@
 
 import sorted
 import ./region { Overflow, Region, Span }
+import ./slabs { Slabs }
 
 // A box that covers a part of the current cell, and the number of axes on which it falls short of
 // spanning that cell.
@@ -32,6 +33,7 @@ type Division {
   pieces: List<Piece> = [],
   // Scratch space for choosing a cut.
   faces: List<Int> = [],
+  slabs: Slabs,
 }
 
 // Measures what the boxes cover of `within`. A cell that `depth_limit` boxes span isn't divided any
@@ -43,6 +45,7 @@ pub fn measure(boxes: [Region], within: Region, depth_limit: Int) -> Totals fail
     spans: boxes.flat_map(box => box.spans),
     depth_limit,
     cell: within,
+    slabs: Slabs(within.dimensions()),
     totals: Totals { union: 0, by_depth: [], sole: List.filled(boxes.size, 0) },
   }
 
@@ -86,6 +89,13 @@ fn Division.span(self, piece: Piece, axis: Int) -> Span {
 fn Division.visit(edit self, first: Int, cover: Cover, axis: Int) fails Overflow {
   if @pieces.size == first or cover.depth >= @depth_limit { return @count_whole_cell(cover) }
 
+  // A cell whose own volume overflows may hold slabs whose volume doesn't, so that one is cut up.
+  if @pieces[first..].all(piece => piece.short_axes == 1)
+      and @cell.wide_volume() is some(volume)
+      and volume <= Int.max_value() {
+    return @count_slabs(first, cover)
+  }
+
   cut = @choose_cut(first, axis)
   whole = @cell.spans[cut.axis]
   @visit_half(first, cover, cut.axis, Span { from: whole.from, to: cut.at })
@@ -99,6 +109,31 @@ fn Division.count_whole_cell(edit self, cover: Cover) fails Overflow {
   volume = @cell.volume()
   @count(cover.depth, volume)
   if cover.depth == 1 { @totals.sole[cover.last_box] += volume }
+}
+
+fn Division.count_slabs(edit self, first: Int, cover: Cover) fails Overflow {
+  for piece in @pieces[first..] {
+    for axis, side in @cell.spans {
+      span = @span(piece, axis)
+      if not span.covers(side) {
+        @slabs.add(piece.box, axis, Span {
+          from: max(span.from, side.from),
+          to: min(span.to, side.to),
+        })
+      }
+    }
+  }
+
+  @slabs.measure(@cell, @depth_limit - cover.depth)
+  for extra in 0..@slabs.volumes.size {
+    volume = @slabs.volumes[extra]
+    if volume > 0 and cover.depth + extra > 0 { @count(cover.depth + extra, volume) }
+  }
+
+  if cover.depth == 1 { @totals.sole[cover.last_box] += @slabs.volumes[0] }
+  if cover.depth == 0 {
+    for patch in @slabs.patches { @totals.sole[patch.box] += patch.volume }
+  }
 }
 
 // Narrows the current cell to `half` on one axis, measures that, and puts the cell back.

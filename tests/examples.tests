@@ -88,3 +88,28 @@ test "a flat box has a share of nothing, and doesn't stretch the region" {
   expect report.shares.map(share => share.volume) == [0, 6]
   expect measure([]).within.is_empty() and measure([]).layers.is_empty()
 }
+
+// Cut up into cells, this lattice would have 64 billion.
+test "crossing plates are measured without cutting up their grid" {
+  var plates = List<LabeledBox>()
+  for axis in 0..3 {
+    for at in 0..2_000 {
+      plates.push(box(List.filled_by(3, other => if other == axis {
+        (2 * at, 2 * at + 1)
+      } else {
+        (0, 4_000)
+      })))
+    }
+  }
+
+  eighth = 2_000 * 2_000 * 2_000
+  report = measure(plates)
+  expect report.layers.map(layer => layer.volume) == [3 * eighth, 3 * eighth, eighth]
+  expect report.shares.all(share => share.volume == 2_000 * 2_000)
+}
+
+test "thin plates that cross in a cell too large to measure are no overflow" {
+  long = 1 << 61
+  report = measure([box([(0, long), (7, 8)]), box([(7, 8), (0, long)])])
+  expect report.layers.map(layer => layer.volume) == [2 * long - 2, 1]
+}

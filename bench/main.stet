@@ -1,0 +1,69 @@
+// Times each measurement on large inputs of several shapes, and checks that the answers agree.
+import boxunion { LabeledBox, measure, sole_shares, union_volume }
+import random
+
+// Scattered boxes seldom meet, and piled ones meet most of the others. A front is a set of
+// trade-offs: every box starts at the origin, and none is inside another. In a lattice, each box is
+// a thin plate that crosses all the plates of the other axes.
+type Shape = scattered | piled | front | lattice
+
+const side = 30_000
+
+fn random_bounds(edit rng: random.Rng, shape: Shape, dimensions: Int) -> List<(Int, Int)> {
+  match shape {
+    :scattered => List.filled_by(dimensions, _ => random_span(edit rng, side / 100))
+    :piled => List.filled_by(dimensions, _ => random_span(edit rng, side / 2))
+    :front => {
+      var marks = List.filled_by(dimensions - 1, _ => rng.below(side)) + [0, side]
+      marks.sort()
+      List.filled_by(dimensions, axis => (0, 1 + marks[axis + 1] - marks[axis]))
+    }
+    :lattice => {
+      thin_axis = rng.below(dimensions)
+      List.filled_by(dimensions, axis => if axis == thin_axis {
+        random_span(edit rng, 9)
+      } else {
+        (0, side)
+      })
+    }
+  }
+}
+
+fn random_span(edit rng: random.Rng, longest: Int) -> (Int, Int) {
+  length = 1 + rng.below(longest)
+  from = rng.below(side - length + 1)
+  (from, from + length)
+}
+
+fn timed<T, E>(name: Str, edit line: Text, work: fn() -> T fails E) -> T fails E {
+  start = Clock.monotonic()
+  answer = work()
+  line.add("  {name} {"{(Clock.monotonic() - start).ms()}".pad_start(5)} ms")
+  answer
+}
+
+fn run(shape: Shape, dimensions: Int, count: Int) {
+  var rng = random.new(1)
+  boxes =
+    List.filled_by(count, at => LabeledBox("{at}", random_bounds(edit rng, shape, dimensions)))
+  var line = "{shape.name.pad_end(9)} {dimensions}D {count.with_commas().pad_start(9)}"
+  union = timed("union", edit line, () => union_volume(boxes))
+  shares = timed("shares", edit line, () => sole_shares(boxes))
+  report = timed("measure", edit line, () => measure(boxes))
+  Console.print(line)
+
+  if union != report.union or shares != report.shares { panic("the measurements disagree") }
+
+  var stacked: i128 = 0
+  for box in boxes { stacked += box.bounds.volume() }
+  for layer in report.layers { stacked -= i128(layer.depth) * layer.volume }
+  if stacked != 0 { panic("the layers don't add up to the boxes' volumes") }
+}
+
+fn main() {
+  for shape in Shape.all {
+    run(shape, 2, 3_000)
+    run(shape, 3, 500)
+    run(shape, 4, 100)
+  }
+}
