@@ -9,6 +9,8 @@ import ./slabs { Slabs }
 // spanning that cell.
 type Piece { box: Int, short_axes: Int }
 
+fn Piece.is_slab(self) -> Bool { @short_axes == 1 }
+
 type Cut { axis: Int, at: Int }
 
 // The boxes that span a cell: how many there are, and which one it is if there's only one.
@@ -90,13 +92,14 @@ fn Division.visit(edit self, first: Int, cover: Cover, axis: Int) fails Overflow
   if @pieces.size == first or cover.depth >= @depth_limit { return @count_whole_cell(cover) }
 
   // A cell whose own volume overflows may hold slabs whose volume doesn't, so that one is cut up.
-  if @pieces[first..].all(piece => piece.short_axes == 1)
-      and @cell.wide_volume() is some(volume)
-      and volume <= Int.max_value() {
+  only_slabs = @pieces[first..].all(piece => piece.is_slab())
+  if only_slabs and @cell.wide_volume() is some(volume) and volume <= Int.max_value() {
     return @count_slabs(first, cover)
   }
 
-  cut = @choose_cut(first, axis)
+  // Otherwise a cut along a slab only pays if it may leave a cell at the depth limit.
+  may_reach_limit = cover.depth + (@pieces.size - first) >= @depth_limit
+  cut = @choose_cut(first, axis, cuts_slabs: only_slabs or may_reach_limit)
   whole = @cell.spans[cut.axis]
   @visit_half(first, cover, cut.axis, Span { from: whole.from, to: cut.at })
   @visit_half(first, cover, cut.axis, Span { from: cut.at, to: whole.to })
@@ -157,13 +160,17 @@ fn Division.visit_half(edit self, first: Int, cover: Cover, axis: Int, half: Spa
 
 // Cuts at the median face, on the first axis from `start` that has any inside the cell. Each cut
 // halves the faces on its axis, so the recursion is only about log2(boxes) deep for each axis.
-fn Division.choose_cut(edit self, first: Int, start: Int) -> Cut {
+// The faces of slabs only count if `cuts_slabs` is set.
+fn Division.choose_cut(edit self, first: Int, start: Int, cuts_slabs: Bool) -> Cut {
   for turn in 0..@cell.dimensions() {
     axis = (start + turn) % @cell.dimensions()
     side = @cell.spans[axis]
     @faces.clear()
     for at in first..@pieces.size {
-      span = @span(@pieces[at], axis)
+      piece = @pieces[at]
+      if piece.is_slab() and not cuts_slabs { continue }
+
+      span = @span(piece, axis)
       if span.from > side.from { @faces.push(span.from) }
       if span.to < side.to { @faces.push(span.to) }
     }

@@ -4,24 +4,29 @@ import random
 
 // Scattered boxes seldom meet, and piled ones meet most of the others. A front is a set of
 // trade-offs: every box starts at the origin, and none is inside another. In a lattice, each box is
-// a thin plate that crosses all the plates of the other axes.
+// a thin plate that crosses all the plates of the other axes, apart from a few small boxes among
+// the plates.
 type Shape = scattered | piled | front | lattice
 
-const side = 30_000
+// The space is as large as it can be without its volume overflowing.
+fn side_for(dimensions: Int) -> Int { 1 << min(62 / dimensions, 30) }
 
 fn random_bounds(edit rng: random.Rng, shape: Shape, dimensions: Int) -> List<(Int, Int)> {
+  side = side_for(dimensions)
   match shape {
-    :scattered => List.filled_by(dimensions, _ => random_span(edit rng, side / 100))
-    :piled => List.filled_by(dimensions, _ => random_span(edit rng, side / 2))
+    :scattered => List.filled_by(dimensions, _ => random_span(edit rng, side, side / 100))
+    :piled => List.filled_by(dimensions, _ => random_span(edit rng, side, side / 2))
     :front => {
       var marks = List.filled_by(dimensions - 1, _ => rng.below(side)) + [0, side]
       marks.sort()
       List.filled_by(dimensions, axis => (0, 1 + marks[axis + 1] - marks[axis]))
     }
     :lattice => {
+      if rng.chance(0.01) { return random_bounds(edit rng, :scattered, dimensions) }
+
       thin_axis = rng.below(dimensions)
       List.filled_by(dimensions, axis => if axis == thin_axis {
-        random_span(edit rng, 9)
+        random_span(edit rng, side, 9)
       } else {
         (0, side)
       })
@@ -29,7 +34,7 @@ fn random_bounds(edit rng: random.Rng, shape: Shape, dimensions: Int) -> List<(I
   }
 }
 
-fn random_span(edit rng: random.Rng, longest: Int) -> (Int, Int) {
+fn random_span(edit rng: random.Rng, side: Int, longest: Int) -> (Int, Int) {
   length = 1 + rng.below(longest)
   from = rng.below(side - length + 1)
   (from, from + length)
@@ -62,8 +67,9 @@ fn run(shape: Shape, dimensions: Int, count: Int) {
 
 fn main() {
   for shape in Shape.all {
-    run(shape, 2, 3_000)
-    run(shape, 3, 500)
-    run(shape, 4, 100)
+    run(shape, 2, 50_000)
+    run(shape, 3, 3_000)
+    run(shape, 4, 500)
+    run(shape, 6, 60)
   }
 }
