@@ -1,13 +1,14 @@
 // Measures the exact union of boxes in several dimensions.
 //
 // A box has its lower bounds but not its upper ones, so boxes that merely touch don't overlap. Each
-// measurement takes a region, `within`, and ignores what's outside it. If that's left out, it's the
-// smallest box around all the boxes.
+// measurement takes a region, `within`, and ignores what's outside it. Where that can be left out,
+// it's the smallest box around all the boxes.
 
 pub module
 
 import ./division
-import ./region
+import ./gaps
+import ./region { is_inside }
 
 pub type Span = region.Span
 pub type Region = region.Region
@@ -78,7 +79,30 @@ pub fn sole_shares(boxes: [LabeledBox], within: Region? = none) -> List<Share>
   label_shares(boxes, totals.sole)
 }
 
-fn bounds_of(boxes: [LabeledBox]) -> List<Region> { boxes.map(box => box.bounds) }
+// Returns a spot in the region that no box covers, or none if the boxes cover it all. A spot is a
+// unit cube, which is named by its lowest corner.
+pub fn find_gap(boxes: [LabeledBox], within: Region) -> List<Int>? fails MixedDimensions {
+  claim fails == boxes.any(box => box.bounds.spans.size != within.spans.size)
+  claim if succeeds { is_right_about_gaps(result, boxes, within) }
+
+  check_dimensions(boxes, within.dimensions())
+  gaps.search(bounds_of(boxes), within)
+}
+
+// A spot that's given is in the region and in no box. If none is given, there's no such spot.
+pub spec fn is_right_about_gaps(gap: List<Int>?, boxes: [LabeledBox], within: Region) -> Bool {
+  if gap is some(spot) {
+    is_inside(spot, within.spans) and every box in boxes { not is_inside(spot, box.bounds.spans) }
+  } else {
+    every spot: List<Int> {
+      if is_inside(spot, within.spans) {
+        any box in boxes { is_inside(spot, box.bounds.spans) }
+      }
+    }
+  }
+}
+
+fn bounds_of(boxes: [LabeledBox]) -> List<read Region> { boxes.map(box => box.bounds) }
 
 fn label_shares(boxes: [LabeledBox], volumes: [Int]) -> List<Share> {
   List.filled_by(boxes.size, at => Share { label: boxes[at].label, volume: volumes[at] })
@@ -87,12 +111,15 @@ fn label_shares(boxes: [LabeledBox], volumes: [Int]) -> List<Share> {
 // Also checks that every box has that region's dimensions.
 fn region_to_measure(boxes: [LabeledBox], within: Region?) -> Region fails MixedDimensions {
   expected = within?.dimensions() else boxes.first()?.bounds.dimensions() else 1
+  check_dimensions(boxes, expected)
+  within else bounding_region(boxes, expected)
+}
+
+fn check_dimensions(boxes: [LabeledBox], expected: Int) fails MixedDimensions {
   for index, box in boxes {
     found = box.bounds.dimensions()
     if found != expected { fail MixedDimensions { index, found, expected } }
   }
-
-  within else bounding_region(boxes, expected)
 }
 
 // A flat box covers nothing, so it doesn't stretch the region. If no box has any volume, the region

@@ -1,7 +1,7 @@
 // Measures boxes by dividing space. Each cell keeps only the boxes that cover a part of it. One
 // that misses the cell is discarded, and one that spans it is factored out.
 
-import sorted
+import ./cuts
 import ./region { Overflow, Region, Span }
 import ./slabs { Slabs }
 
@@ -10,8 +10,6 @@ import ./slabs { Slabs }
 type Piece { box: Int, short_axes: Int }
 
 fn Piece.is_slab(self) -> Bool { @short_axes == 1 }
-
-type Cut { axis: Int, at: Int }
 
 // The boxes that span a cell: how many there are, and which one it is if there's only one.
 type Cover { depth: Int = 0, last_box: Int = 0 }
@@ -33,14 +31,12 @@ type Division {
   totals: Totals,
   // A stack, with the pieces of each cell above those of the cell that it was cut from.
   pieces: List<Piece> = [],
-  // Scratch space for choosing a cut.
-  faces: List<Int> = [],
   slabs: Slabs,
 }
 
 // Measures what the boxes cover of `within`. A cell that `depth_limit` boxes span isn't divided any
 // further, which saves most of the work if the boxes overlap a lot.
-pub fn measure(boxes: [Region], within: Region, depth_limit: Int) -> Totals fails Overflow {
+pub fn measure(boxes: [read Region], within: Region, depth_limit: Int) -> Totals fails Overflow {
   require depth_limit > 0
 
   var division = Division {
@@ -87,8 +83,9 @@ fn Division.span(self, piece: Piece, axis: Int) -> Span {
 }
 
 // Measures the current cell, whose pieces start at `first`. If it has to be cut, it's the turn of
-// `axis`.
-fn Division.visit(edit self, first: Int, cover: Cover, axis: Int) fails Overflow {
+// axis `start`.
+// allow(may-not-terminate): each cut is strictly inside the cell, and halves an axis's faces.
+fn Division.visit(edit self, first: Int, cover: Cover, start: Int) fails Overflow {
   if @pieces.size == first or cover.depth >= @depth_limit { return @count_whole_cell(cover) }
 
   // A cell whose own volume overflows may hold slabs whose volume doesn't, so that one is cut up.
@@ -99,7 +96,11 @@ fn Division.visit(edit self, first: Int, cover: Cover, axis: Int) fails Overflow
 
   // Otherwise a cut along a slab only pays if it may leave a cell at the depth limit.
   may_reach_limit = cover.depth + (@pieces.size - first) >= @depth_limit
-  cut = @choose_cut(first, axis, cuts_slabs: only_slabs or may_reach_limit)
+  cuts_slabs = only_slabs or may_reach_limit
+  cut = cuts.at_median(@pieces[first..], @cell, start, (piece, axis) => {
+    if cuts_slabs or not piece.is_slab() { @span(piece, axis) } else { none }
+  })
+
   whole = @cell.spans[cut.axis]
   @visit_half(first, cover, cut.axis, Span { from: whole.from, to: cut.at })
   @visit_half(first, cover, cut.axis, Span { from: cut.at, to: whole.to })
@@ -156,33 +157,4 @@ fn Division.visit_half(edit self, first: Int, cover: Cover, axis: Int, half: Spa
   @visit(end, half_cover, (axis + 1) % @cell.dimensions())
   @pieces.truncate(end)
   @cell.spans[axis] = whole
-}
-
-// Cuts at the median face, on the first axis from `start` that has any inside the cell. Each cut
-// halves the faces on its axis, so the recursion is only about log2(boxes) deep for each axis.
-// The faces of slabs only count if `cuts_slabs` is set.
-fn Division.choose_cut(edit self, first: Int, start: Int, cuts_slabs: Bool) -> Cut {
-  for turn in 0..@cell.dimensions() {
-    axis = (start + turn) % @cell.dimensions()
-    side = @cell.spans[axis]
-    @faces.clear()
-    for at in first..@pieces.size {
-      piece = @pieces[at]
-      if piece.is_slab() and not cuts_slabs { continue }
-
-      span = @span(piece, axis)
-      if span.from > side.from { @faces.push(span.from) }
-      if span.to < side.to { @faces.push(span.to) }
-    }
-
-    if not @faces.is_empty() { return Cut { axis, at: median(edit @faces) } }
-  }
-
-  panic("a piece that doesn't span its cell has a face inside it")
-}
-
-fn median(edit values: [Int]) -> Int {
-  middle = values.size / 2
-  sorted.select_nth(edit values, middle, (a, b) => a < b)
-  values[middle]
 }

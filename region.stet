@@ -30,7 +30,7 @@ pub fn Span.is_empty(self) -> Bool { @from == @to }
 
 pub fn Span.overlaps(self, other: Span) -> Bool { max(@from, other.from) < min(@to, other.to) }
 
-pub fn Span.covers(self, other: Span) -> Bool { @from <= other.from and other.to <= @to }
+internal fn Span.covers(self, other: Span) -> Bool { @from <= other.from and other.to <= @to }
 
 // Makes a region from a (from, to) pair for each axis.
 pub fn Region.new(bounds: [(Int, Int)]) -> Region fails InvalidBounds {
@@ -73,6 +73,19 @@ pub fn Region.overlaps(self, other: Region) -> Bool {
   @spans.size.all_below(axis => @spans[axis].overlaps(other.spans[axis]))
 }
 
+// Whether this region reaches at least as far as the other does, both ways on every axis.
+internal fn Region.covers(self, other: Region) -> Bool {
+  require other.spans.size == @spans.size
+
+  @spans.size.all_below(axis => @spans[axis].covers(other.spans[axis]))
+}
+
+internal fn Region.with_span(take self, axis: Int, span: Span) -> Region {
+  var spans = @spans
+  spans[axis] = span
+  Region { spans }
+}
+
 pub fn Region.volume(self) -> Int fails Overflow {
   claim if exact_volume(@spans) > Int.max_value() {
     fails
@@ -84,7 +97,7 @@ pub fn Region.volume(self) -> Int fails Overflow {
 }
 
 // Returns none if even an i128 is too small.
-pub fn Region.wide_volume(self) -> i128? {
+internal fn Region.wide_volume(self) -> i128? {
   claim if result is some(volume) {
     volume == exact_volume(@spans)
   } else {

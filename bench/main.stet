@@ -1,5 +1,5 @@
 // Times each measurement on large inputs of several shapes, and checks that the answers agree.
-import boxunion { LabeledBox, measure, sole_shares, union_volume }
+import boxunion { LabeledBox, find_gap, measure, sole_shares, union_volume }
 import random
 
 // Scattered boxes seldom meet, and piled ones meet most of the others. A front is a set of
@@ -14,7 +14,7 @@ fn side_for(dimensions: Int) -> Int { 1 << min(62 / dimensions, 30) }
 fn random_bounds(edit rng: random.Rng, shape: Shape, dimensions: Int) -> List<(Int, Int)> {
   side = side_for(dimensions)
   match shape {
-    :scattered => List.filled_by(dimensions, _ => random_span(edit rng, side, side / 100))
+    :scattered => small_box(edit rng, dimensions)
     :piled => List.filled_by(dimensions, _ => random_span(edit rng, side, side / 2))
     :front => {
       var marks = List.filled_by(dimensions - 1, _ => rng.below(side)) + [0, side]
@@ -22,7 +22,7 @@ fn random_bounds(edit rng: random.Rng, shape: Shape, dimensions: Int) -> List<(I
       List.filled_by(dimensions, axis => (0, 1 + marks[axis + 1] - marks[axis]))
     }
     :lattice => {
-      if rng.chance(0.01) { return random_bounds(edit rng, :scattered, dimensions) }
+      if rng.chance(0.01) { return small_box(edit rng, dimensions) }
 
       thin_axis = rng.below(dimensions)
       List.filled_by(dimensions, axis => if axis == thin_axis {
@@ -32,6 +32,11 @@ fn random_bounds(edit rng: random.Rng, shape: Shape, dimensions: Int) -> List<(I
       })
     }
   }
+}
+
+fn small_box(edit rng: random.Rng, dimensions: Int) -> List<(Int, Int)> {
+  side = side_for(dimensions)
+  List.filled_by(dimensions, _ => random_span(edit rng, side, side / 100))
 }
 
 fn random_span(edit rng: random.Rng, side: Int, longest: Int) -> (Int, Int) {
@@ -55,6 +60,7 @@ fn run(shape: Shape, dimensions: Int, count: Int) {
   union = timed("union", edit line, () => union_volume(boxes))
   shares = timed("shares", edit line, () => sole_shares(boxes))
   report = timed("measure", edit line, () => measure(boxes))
+  _ = timed("gap", edit line, () => find_gap(boxes, report.within))
   Console.print(line)
 
   if union != report.union or shares != report.shares { panic("the measurements disagree") }

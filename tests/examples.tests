@@ -1,6 +1,7 @@
 // Cases that were worked out by hand.
 import boxunion {
-  LabeledBox, Layer, MixedDimensions, Overflow, Region, Share, measure, sole_shares, union_volume,
+  LabeledBox, Layer, MixedDimensions, Overflow, Region, Share, find_gap, measure, sole_shares,
+  union_volume,
 }
 
 const least = Int.min_value()
@@ -112,4 +113,33 @@ test "thin plates that cross in a cell too large to measure are no overflow" {
   long = 1 << 61
   report = measure([box([(0, long), (7, 8)]), box([(7, 8), (0, long)])])
   expect report.layers.map(layer => layer.volume) == [2 * long - 2, 1]
+}
+
+test "a pinwheel leaves one spot, until that's filled" {
+  square = Region([(0, 3), (0, 3)])
+  pinwheel: List<LabeledBox> = [
+    box([(0, 2), (0, 1)]),
+    box([(2, 3), (0, 2)]),
+    box([(1, 3), (2, 3)]),
+    box([(0, 1), (1, 3)]),
+  ]
+  expect find_gap(pinwheel, square) == [1, 1]
+  expect find_gap(pinwheel + [box([(1, 1), (0, 3)])], square) == [1, 1]
+  expect find_gap(pinwheel + [box([(1, 2), (1, 2)])], square) is none
+}
+
+test "a region with no volume is covered, and any other needs boxes" {
+  expect find_gap([], Region([(0, 9), (4, 4)])) is none
+  expect find_gap([], Region([(7, 8)])) == [7]
+  expect find_gap([box([(0, 1)])], Region([(0, 0), (0, 0)])) fails MixedDimensions {
+    index: 0,
+    found: 1,
+    expected: 2,
+  }
+}
+
+test "the last spot of the largest region is found" {
+  everything = Region([(least, most), (least, most)])
+  boxes = [box([(least, most - 1), (least, most)]), box([(least, most), (least, most - 1)])]
+  expect find_gap(boxes, everything) == [most - 1, most - 1]
 }

@@ -1,5 +1,5 @@
 // The rules in NOTES.md, tried on random scenes.
-import boxunion { Overflow, measure, sole_shares, union_volume }
+import boxunion { Overflow, find_gap, measure, sole_shares, union_volume }
 import ./model { Scale, random_scene, volume_where }
 
 test "every volume is the model's, and overflows just when the union does" (
@@ -54,5 +54,14 @@ test "two boxes are two deep just when they overlap" (seed: Int) {
   for at in 1..boxes.size {
     is_two_deep = measure(boxes[at - 1..at + 1]).layers.size == 2
     expect is_two_deep == boxes[at - 1].bounds.overlaps(boxes[at].bounds)
+  }
+}
+
+test "a gap is found just when the model has an uncovered cell" (seed: Int, scale: Scale) {
+  scene = random_scene(seed, scale)
+  gap = find_gap(scene.boxes, scene.within)
+  expect (gap is none) == scene.cells().all(cell => cell.covering.size > 0)
+  if gap is some(spot) {
+    expect scene.within.has(spot) and not scene.boxes.any(box => box.bounds.has(spot))
   }
 }

@@ -1,0 +1,108 @@
+// Searches a region for a spot that no box covers. It divides space as measuring does, but stops at
+// the first spot that it finds and works out no volumes, so it can't overflow.
+
+import ./cuts
+import ./region { Region, Span, is_inside }
+
+pub spec fn is_covered(spot: [Int], boxes: [read Region]) -> Bool {
+  any box in boxes { is_inside(spot, box.spans) }
+}
+
+// Returns an uncovered spot in the cell, or none if it's all covered. If the cell has to be cut,
+// it's the turn of axis `start`.
+// allow(deep-input): each cut halves the faces on its axis.
+pub fn search(boxes: [read Region], cell: Region, start: Int = 0) -> List<Int>? {
+  proved require every box in boxes { box.spans.size == cell.spans.size }
+
+  claim if result is some(spot) { is_inside(spot, cell.spans) and not is_covered(spot, boxes) }
+  claim if result is none {
+    every spot: List<Int> {
+      if is_inside(spot, cell.spans) { is_covered(spot, boxes) }
+    }
+  }
+
+  claim terminates
+  decreases girth(cell)
+
+  rest = trim_slabs(boxes, cell)
+  if rest.is_empty() { return none }
+
+  near = boxes.filter(box => box.overlaps(rest))
+  if near.any(box => box.covers(rest)) { return none }
+
+  corner = rest.spans.map(side => side.from)
+  if not near.any(box => box.has(corner)) { return corner }
+
+  cut = cuts.at_median(near, rest, start, (box, axis) => box.spans[axis])
+  side = rest.spans[cut.axis]
+  lower = rest.with_span(cut.axis, Span { from: side.from, to: cut.at })
+  upper = rest.with_span(cut.axis, Span { from: cut.at, to: side.to })
+  search(near, lower, cut.axis + 1) else search(near, upper, cut.axis + 1)
+}
+
+// Raises each of the cell's lower bounds past the slabs that cover it. A slab spans the cell on all
+// the other axes. If every box is one, then what's left is empty or its lowest corner is uncovered,
+// so a grid of slabs is never cut up.
+fn trim_slabs(boxes: [read Region], cell: Region) -> Region {
+  proved require every box in boxes { box.spans.size == cell.spans.size }
+
+  claim result.spans.size == cell.spans.size
+  claim is_only_trimmed(cell, result, boxes)
+  claim girth(result) <= girth(cell)
+
+  var rest = copy cell
+  for axis in 0..cell.dimensions() {
+    invariant rest.spans.size == cell.spans.size and girth(rest) <= girth(cell)
+    invariant is_only_trimmed(cell, rest, boxes)
+
+    rest = trim_axis(boxes, rest, axis)
+  }
+
+  rest
+}
+
+// What's left is a part of the cell, and all that was taken off is covered.
+spec fn is_only_trimmed(cell: Region, rest: Region, boxes: [read Region]) -> Bool {
+  every spot: List<Int> {
+    if is_inside(spot, rest.spans) {
+      is_inside(spot, cell.spans)
+    } else if is_inside(spot, cell.spans) {
+      is_covered(spot, boxes)
+    } else {
+      true
+    }
+  }
+}
+
+fn trim_axis(boxes: [read Region], take cell: Region, axis: Int) -> Region {
+  proved require 0 <= axis < cell.spans.size
+  proved require every box in boxes { box.spans.size == cell.spans.size }
+
+  claim result.spans.size == (old cell).spans.size
+  claim is_only_trimmed(old cell, result, boxes)
+  claim girth(result) <= girth(old cell)
+
+  var slabs = boxes.filter(box => is_slab(box, cell, axis))
+  slabs.sort_by(slab => slab.spans[axis].from)
+
+  side = cell.spans[axis]
+  var from = side.from
+  for slab in slabs {
+    invariant side.from <= from <= side.to
+    invariant every spot: List<Int> {
+      if is_inside(spot, cell.spans) and spot[axis] < from { is_covered(spot, boxes) }
+    }
+
+    span = slab.spans[axis]
+    if span.has(from) { from = min(span.to, side.to) }
+  }
+
+  cell.with_span(axis, Span { from, to: side.to })
+}
+
+fn is_slab(box: Region, cell: Region, axis: Int) -> Bool {
+  cell.dimensions().all_below(other => other == axis or box.spans[other].covers(cell.spans[other]))
+}
+
+// The sum of a cell's sides, which each cut makes smaller.
+spec fn girth(cell: Region) -> Int { cell.spans.sum(side => side.to - side.from) }
