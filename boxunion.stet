@@ -8,7 +8,7 @@ pub module
 
 import ./division
 import ./gaps
-import ./region { is_inside }
+import ./region { exact_volume, is_inside }
 
 pub type Span = region.Span
 pub type Region = region.Region
@@ -48,13 +48,37 @@ pub data Report {
   layers: List<Layer>,
   // One for each box, in the order of the boxes.
   shares: List<Share>,
+  // A spot in the region that no box covers, as `find_gap` gives it.
+  gap: List<Int>?,
+}
+
+pub fn Report.is_covered(self) -> Bool { @gap is none }
+
+// Returns the volume of the region that no box covers. This isn't a field, as it may overflow when
+// nothing else in the report does.
+pub fn Report.uncovered_volume(self) -> Int fails Overflow {
+  require @union >= 0
+
+  spec left = exact_volume(@within.spans) - @union
+  claim if succeeds { result == left } else { left > Int.max_value() }
+
+  whole = @within.wide_volume() else fail Overflow {}
+  Int.of(whole - @union) else fail Overflow {}
 }
 
 // Works out everything. If you only need a part of it, the functions below are much faster.
 pub fn measure(boxes: [LabeledBox], within: Region? = none) -> Report
     fails MixedDimensions | Overflow {
+  claim if succeeds { is_right_about_gaps(result.gap, boxes, result.within) }
+  claim if succeeds and within is some(given) { result.within == given }
+
   space = region_to_measure(boxes, within)
   totals = division.measure(bounds_of(boxes), space, depth_limit: Int.max_value())
+  gap = find_gap(boxes, space)
+  if (gap is none) != (space.wide_volume() == i128(totals.union)) {
+    panic("a region has no gap just when the union fills it")
+  }
+
   Report {
     within: space,
     union: totals.union,
@@ -63,6 +87,7 @@ pub fn measure(boxes: [LabeledBox], within: Region? = none) -> Report
       volume: totals.by_depth[at],
     }),
     shares: label_shares(boxes, totals.sole),
+    gap,
   }
 }
 

@@ -143,3 +143,18 @@ test "the last spot of the largest region is found" {
   boxes = [box([(least, most - 1), (least, most)]), box([(least, most), (least, most - 1)])]
   expect find_gap(boxes, everything) == [most - 1, most - 1]
 }
+
+test "a report says what's left of its region" {
+  boxes = [box([(0, 2), (0, 1)]), box([(0, 1), (1, 2)])]
+  report = measure(boxes)
+  expect report.gap == [1, 1] and not report.is_covered() and report.uncovered_volume() == 1
+
+  strip = measure(boxes, Region([(0, 1), (0, 2)]))
+  expect strip.gap is none and strip.is_covered() and strip.uncovered_volume() == 0
+}
+
+test "what's left overflows by itself, and only if it's too large" {
+  line = Region([(-1, most)])
+  expect measure([box([(0, 1)])], line).uncovered_volume() == most
+  expect measure([], line).uncovered_volume() fails Overflow {}
+}

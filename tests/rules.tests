@@ -18,6 +18,13 @@ test "every volume is the model's, and overflows just when the union does" (
   report = measure(scene.boxes, scene.within)
   expect report.union == union and union_volume(scene.boxes, scene.within) == union
 
+  expect report.is_covered() == cells.all(cell => cell.covering.size > 0)
+  if volume_where(cells, covering => covering.is_empty()) is some(left) {
+    expect report.uncovered_volume() == left
+  } else {
+    expect report.uncovered_volume() fails Overflow {}
+  }
+
   expect report.layers.size == (cells.map(cell => cell.covering.size).max() else 0)
   for at, layer in report.layers {
     expect layer.depth == at + 1
@@ -63,5 +70,20 @@ test "a gap is found just when the model has an uncovered cell" (seed: Int, scal
   expect (gap is none) == scene.cells().all(cell => cell.covering.size > 0)
   if gap is some(spot) {
     expect scene.within.has(spot) and not scene.boxes.any(box => box.bounds.has(spot))
+  }
+}
+
+test "the default region has all of every box, and no room to spare" (seed: Int) {
+  boxes = random_scene(seed, :small).boxes
+  within = measure(boxes).within
+  solid = boxes.filter(box => box.bounds.volume() > 0)
+  if solid.is_empty() {
+    expect within.is_empty()
+    return
+  }
+
+  for axis, side in within.spans {
+    expect side.from == solid.map(box => box.bounds.spans[axis].from).min()
+    expect side.to == solid.map(box => box.bounds.spans[axis].to).max()
   }
 }
