@@ -3,7 +3,7 @@
 
 import ./cuts
 import ./region { Overflow, Region, Span }
-import ./slabs { Slabs }
+import ./slabs { Amount, Slabs }
 
 // A box that covers a part of the current cell, and the number of axes on which it falls short of
 // spanning that cell.
@@ -88,15 +88,10 @@ fn Division.span(self, piece: Piece, axis: Int) -> Span {
 fn Division.visit(edit self, first: Int, cover: Cover, start: Int) fails Overflow {
   if @pieces.size == first or cover.depth >= @depth_limit { return @count_whole_cell(cover) }
 
-  // A cell whose own volume overflows may hold slabs whose volume doesn't, so that one is cut up.
-  only_slabs = @pieces[first..].all(piece => piece.is_slab())
-  if only_slabs and @cell.wide_volume() is some(volume) and volume <= Int.max_value() {
-    return @count_slabs(first, cover)
-  }
+  if @pieces[first..].all(piece => piece.is_slab()) { return @count_slabs(first, cover) }
 
-  // Otherwise a cut along a slab only pays if it may leave a cell at the depth limit.
-  may_reach_limit = cover.depth + (@pieces.size - first) >= @depth_limit
-  cuts_slabs = only_slabs or may_reach_limit
+  // A cut along a slab only pays if it may leave a cell at the depth limit.
+  cuts_slabs = cover.depth + (@pieces.size - first) >= @depth_limit
   cut = cuts.at_median(@pieces[first..], @cell, start, (piece, axis) => {
     if cuts_slabs or not piece.is_slab() { @span(piece, axis) } else { none }
   })
@@ -131,14 +126,16 @@ fn Division.count_slabs(edit self, first: Int, cover: Cover) fails Overflow {
   @slabs.measure(@cell, @depth_limit - cover.depth)
   for extra in 0..@slabs.volumes.size {
     volume = @slabs.volumes[extra]
-    if volume > 0 and cover.depth + extra > 0 { @count(cover.depth + extra, volume) }
+    if volume > 0 and cover.depth + extra > 0 { @count(cover.depth + extra, exact(volume)) }
   }
 
-  if cover.depth == 1 { @totals.sole[cover.last_box] += @slabs.volumes[0] }
+  if cover.depth == 1 { @totals.sole[cover.last_box] += exact(@slabs.volumes[0]) }
   if cover.depth == 0 {
-    for patch in @slabs.patches { @totals.sole[patch.box] += patch.volume }
+    for patch in @slabs.patches { @totals.sole[patch.box] += exact(patch.volume) }
   }
 }
+
+fn exact(amount: Amount) -> Int fails Overflow { Int.of(amount) else fail Overflow {} }
 
 // Narrows the current cell to `half` on one axis, measures that, and puts the cell back.
 fn Division.visit_half(edit self, first: Int, cover: Cover, axis: Int, half: Span) fails Overflow {

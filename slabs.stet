@@ -7,18 +7,25 @@ import ./region { Region, Span }
 // Where a slab begins (a step of 1) or ends (a step of -1).
 type Edge { at: Int, box: Int, step: Int }
 
+// A length or a volume. Every length fits, and a volume that doesn't stops at the largest u64. That
+// lets a cell's uncovered part be of any size, and any covered part that large is still an overflow
+// when it's converted to an Int. Sums and products keep that meaning, as no amount is negative.
+pub type Amount = u64
+
 // A volume that one box covers alone. A box may have several.
-pub data Patch { box: Int, volume: Int }
+pub data Patch { box: Int, volume: Amount }
+
+fn Patch.scale(edit self, factor: Amount) { @volume = @volume.saturating_mul(factor) }
 
 // One of these serves every cell in turn, so that its lists are only allocated once.
 pub type Slabs {
   // For each axis, the edges of the slabs that fall short on it.
   edges: List<List<Edge>>,
   // Item i is the length of the latest axis that exactly i of its slabs cover.
-  lengths: List<Int> = [],
-  spare: List<Int> = [],
+  lengths: List<Amount> = [],
+  spare: List<Amount> = [],
   // Item i is the volume that exactly i slabs cover.
-  pub readonly volumes: List<Int> = [],
+  pub readonly volumes: List<Amount> = [],
   pub readonly patches: List<Patch> = [],
 }
 
@@ -33,8 +40,7 @@ pub fn Slabs.add(edit self, box: Int, axis: Int, span: Span) {
 }
 
 // Works out `volumes` and `patches`, and forgets the slabs. A depth of `depth_limit` or more may be
-// counted under any other such depth. The cell's volume has to fit in an Int, and then so does
-// every product here.
+// counted under any other such depth.
 pub fn Slabs.measure(edit self, cell: Region, depth_limit: Int) {
   @patches.clear()
   @volumes.clear()
@@ -46,8 +52,8 @@ pub fn Slabs.measure(edit self, cell: Region, depth_limit: Int) {
     @sweep(axis, side, depth_limit)
 
     // A slab is alone only where every other axis is uncovered.
-    for edit patch in @patches[..earlier_patches] { patch.volume *= @lengths[0] }
-    for edit patch in @patches[earlier_patches..] { patch.volume *= @volumes[0] }
+    for edit patch in @patches[..earlier_patches] { patch.scale(@lengths[0]) }
+    for edit patch in @patches[earlier_patches..] { patch.scale(@volumes[0]) }
 
     convolve(@volumes, @lengths, edit @spare)
     swap(edit @volumes, edit @spare)
@@ -63,7 +69,7 @@ fn Slabs.sweep(edit self, axis: Int, side: Span, depth_limit: Int) {
   // At a depth of 1, the sum of the open boxes' numbers is the number of the only one.
   var at = side.from, depth = 0, open_boxes = 0
   for edge in @edges[axis] {
-    length = edge.at - at
+    length = distance(at, edge.at)
     if length > 0 {
       @lengths[min(depth, depth_limit)] += length
       if depth == 1 { @patches.push(Patch { box: open_boxes, volume: length }) }
@@ -74,12 +80,14 @@ fn Slabs.sweep(edit self, axis: Int, side: Span, depth_limit: Int) {
     open_boxes += edge.step * edge.box
   }
 
-  @lengths[0] += side.to - at
+  @lengths[0] += distance(at, side.to)
   @edges[axis].clear()
 }
 
+fn distance(from: Int, to: Int) -> Amount { u64(i128(to) - from) }
+
 // Sets item k of `product` to the sum of a[i] * b[j] wherever i + j is k.
-fn convolve(a: [Int], b: [Int], edit product: List<Int>) {
+fn convolve(a: [Amount], b: [Amount], edit product: List<Amount>) {
   product.clear()
   product.grow_to(a.size + b.size - 1, 0)
 
@@ -88,6 +96,8 @@ fn convolve(a: [Int], b: [Int], edit product: List<Int>) {
   last = b.find_last_where(length => length > 0) else return
   for i, volume in a {
     if volume == 0 { continue }
-    for j in first..=last { product[i + j] += volume * b[j] }
+    for j in first..=last {
+      product[i + j] = product[i + j].saturating_add(volume.saturating_mul(b[j]))
+    }
   }
 }

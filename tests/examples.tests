@@ -158,3 +158,21 @@ test "what's left overflows by itself, and only if it's too large" {
   expect measure([box([(0, 1)])], line).uncovered_volume() == most
   expect measure([], line).uncovered_volume() fails Overflow {}
 }
+
+// Cut up into cells, this mesh would have 400 million.
+test "a fine mesh of long threads is measured without cutting it up" {
+  long = 1 << 48
+  count = 10_000
+  step = long / count
+  var threads = List<LabeledBox>()
+  for at in 0..count {
+    threads.push(box([(at * step, at * step + 1), (0, long)]))
+    threads.push(box([(0, long), (at * step, at * step + 1)]))
+  }
+
+  alone = long - count
+  report = measure(threads)
+  expect report.layers.map(layer => layer.volume) == [2 * count * alone, count * count]
+  expect report.shares.all(share => share.volume == alone)
+  expect report.uncovered_volume() fails Overflow {}
+}
