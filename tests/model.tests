@@ -46,47 +46,40 @@ pub fn volume_where(cells: [Cell], wanted: fn([Int]) -> Bool) -> Int? {
 }
 
 // The numbers that a scene's bounds are drawn from. With only a few, boxes often touch or coincide.
-pub type Scale = small | huge
+// A crowded scene has more of them, and more boxes, so that it's divided many times over.
+pub type Scale = small | crowded | huge
 
-fn Scale.marks(self) -> List<Int> {
+// A huge scene's axes differ, so that its volumes fall on both sides of the largest Int.
+fn Scale.marks(self, edit rng: random.Rng) -> List<Int> {
   match self {
     :small => [-3, -2, 0, 1, 2, 5, 6, 9]
-    :huge => [
-      Int.min_value(),
-      -(1 << 62),
-      -1,
-      0,
-      1,
-      3,
-      1 << 31,
-      Int.max_value() - 1,
-      Int.max_value(),
-    ]
+    :crowded => List.filled_by(20, at => at * at - 50)
+    :huge => match rng.below(5) {
+      0 => [Int.min_value(), -(1 << 62), -1, 0, 1, 2, Int.max_value() - 1, Int.max_value()]
+      1 => [-(1 << 59), -1, 0, 1, 2, 1 << 59]
+      2 => [-(1 << 31), -1, 0, 1, 2, 1 << 31]
+      else => [0, 1, 2, 3]
+    }
   }
 }
 
-// Makes up to 12 boxes in up to four dimensions.
 pub fn random_scene(seed: Int, scale: Scale) -> Scene {
   var rng = random.new(seed)
-  dimensions = 1 + rng.below(4)
-  marks = scale.marks()
-  within = random_bounds(edit rng, dimensions, marks, 0.6)
+  (most_dimensions, most_boxes) = if scale == :crowded { (3, 60) } else { (5, 12) }
+  dimensions = 1 + rng.below(most_dimensions)
+  axes = List.filled_by(dimensions, _ => scale.marks(edit rng))
+  within = random_bounds(edit rng, axes, 0.6)
   full_share = rng.float() * 0.7
-  boxes = List.filled_by(rng.below(13), index => {
-    LabeledBox("box {index}", random_bounds(edit rng, dimensions, marks, full_share))
+  boxes = List.filled_by(rng.below(most_boxes + 1), index => {
+    LabeledBox("box {index}", random_bounds(edit rng, axes, full_share))
   })
 
   Scene { boxes, within: Region(within) }
 }
 
 // `full_share` is the chance that a span reaches from the first mark to the last.
-fn random_bounds(
-  edit rng: random.Rng,
-  dimensions: Int,
-  marks: [Int],
-  full_share: F64,
-) -> List<(Int, Int)> {
-  List.filled_by(dimensions, _ => {
+fn random_bounds(edit rng: random.Rng, axes: [List<Int>], full_share: F64) -> List<(Int, Int)> {
+  axes.map(marks => {
     if rng.chance(full_share) { return (marks[0], marks[marks.size - 1]) }
 
     from = rng.below(marks.size)

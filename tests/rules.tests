@@ -87,3 +87,22 @@ test "the default region has all of every box, and no room to spare" (seed: Int)
     expect side.to == solid.map(box => box.bounds.spans[axis].to).max()
   }
 }
+
+// Without this, the tests above could pass on scenes that all end the same way.
+test "the random scenes are a mix of covered, uncovered and too large" {
+  for scale in Scale.all {
+    var covered = 0, uncovered = 0, too_large = 0
+    for seed in 0..100 {
+      scene = random_scene(seed, scale)
+      report = measure(scene.boxes, scene.within) catch Overflow(_) {
+        too_large += 1
+        continue
+      }
+
+      if report.union == 0 { continue }
+      if report.is_covered() { covered += 1 } else { uncovered += 1 }
+    }
+
+    expect covered >= 5 and uncovered >= 5 and (too_large >= 5) == (scale == :huge)
+  }
+}
