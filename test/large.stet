@@ -1,0 +1,114 @@
+// Times each measurement on large inputs of several shapes, and checks that the answers agree.
+import boxunion { LabeledBox, find_gap, measure, sole_shares, union_volume }
+import random
+
+// Scattered boxes seldom meet, and piled ones meet most of the others. A front is a set of
+// trade-offs: every box starts at the origin, and none is inside another. A lattice is thin plates
+// that cross, with a few small boxes among them. Tiles fill the space and only touch, so the search
+// for a gap has to look everywhere.
+type Shape = scattered | piled | front | lattice | tiled
+
+// The space is as large as it can be without its volume overflowing.
+fn side_for(dimensions: Int) -> Int { 1 << min(62 / dimensions, 30) }
+
+type Bounds = List<(Int, Int)>
+
+fn generate(shape: Shape, dimensions: Int, count: Int) -> List<Bounds> {
+  var rng = random.new(1)
+  match shape {
+    :scattered => List.filled_by(count, _ => random_box(edit rng, dimensions, 100))
+    :piled => List.filled_by(count, _ => random_box(edit rng, dimensions, 2))
+    :front => List.filled_by(count, _ => trade_off(edit rng, dimensions))
+    :lattice => List.filled_by(count, at => {
+      if at % 100 == 0 {
+        random_box(edit rng, dimensions, 100)
+      } else {
+        plate(edit rng, dimensions)
+      }
+    })
+    :tiled => tiles(edit rng, dimensions, count)
+  }
+}
+
+// No side is longer than the space's, divided by `smallness`.
+fn random_box(edit rng: random.Rng, dimensions: Int, smallness: Int) -> Bounds {
+  side = side_for(dimensions)
+  List.filled_by(dimensions, _ => random_span(edit rng, side, side / smallness))
+}
+
+fn trade_off(edit rng: random.Rng, dimensions: Int) -> Bounds {
+  side = side_for(dimensions)
+  var marks = List.filled_by(dimensions - 1, _ => rng.below(side)) + [0, side]
+  marks.sort()
+  List.filled_by(dimensions, axis => (0, 1 + marks[axis + 1] - marks[axis]))
+}
+
+fn plate(edit rng: random.Rng, dimensions: Int) -> Bounds {
+  side = side_for(dimensions)
+  var bounds = List.filled(dimensions, (0, side))
+  bounds[rng.below(dimensions)] = random_span(edit rng, side, 9)
+  bounds
+}
+
+// Starts with the whole space, and splits each tile in turn.
+fn tiles(edit rng: random.Rng, dimensions: Int, count: Int) -> List<Bounds> {
+  var queue = Deque<Bounds>()
+  queue.push_back(List.filled(dimensions, (0, side_for(dimensions))))
+  for _ in 1..count {
+    var tile = queue.pop_front() else panic("there's always a tile")
+    axis = rng.below(dimensions)
+    (from, to) = tile[axis]
+    at = rng.between(from + (to - from) / 4, to - (to - from) / 4)
+    tile[axis] = (from, at)
+    queue.push_back(tile)
+    tile[axis] = (at, to)
+    queue.push_back(tile)
+  }
+
+  queue.map(tile => tile)
+}
+
+fn random_span(edit rng: random.Rng, side: Int, longest: Int) -> (Int, Int) {
+  length = 1 + rng.below(longest)
+  from = rng.below(side - length + 1)
+  (from, from + length)
+}
+
+fn timed<T, E>(name: Str, edit line: Text, work: fn() -> T fails E) -> T fails E {
+  start = Clock.monotonic()
+  answer = work()
+  line.add("  {name} {"{(Clock.monotonic() - start).ms()}".pad_start(5)} ms")
+  answer
+}
+
+fn run(shape: Shape, dimensions: Int, count: Int) {
+  boxes = generate(shape, dimensions, count).map(bounds => LabeledBox(shape.name, bounds))
+  var line = "{shape.name.pad_end(9)} {dimensions}D {count.with_commas().pad_start(9)}"
+  union = timed("union", edit line, () => union_volume(boxes))
+  shares = timed("shares", edit line, () => sole_shares(boxes))
+  report = timed("measure", edit line, () => measure(boxes))
+  gap = timed("gap", edit line, () => find_gap(boxes, report.within))
+  Console.print(line)
+
+  if union != report.union or shares != report.shares or gap != report.gap {
+    panic("the measurements disagree")
+  }
+
+  if shape == :tiled and (gap is not none or report.layers.size != 1) {
+    panic("the tiles should cover the space once")
+  }
+
+  var stacked: i128 = 0
+  for box in boxes { stacked += box.bounds.volume() }
+  for layer in report.layers { stacked -= i128(layer.depth) * layer.volume }
+  if stacked != 0 { panic("the layers don't add up to the boxes' volumes") }
+}
+
+fn main() {
+  for shape in Shape.all {
+    run(shape, 2, 50_000)
+    run(shape, 3, 3_000)
+    run(shape, 4, 500)
+    run(shape, 6, 60)
+  }
+}
