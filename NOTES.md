@@ -13,3 +13,12 @@
 4. A region is declared covered only when no volume is left over.
 5. A spot that's reported as uncovered is inside the region, and in no box.
 6. Boxes that merely touch never count as overlapping.
+
+## Other rules
+- A box with `from == to` on some axis is allowed. It covers nothing, has a share of 0, and doesn't
+  stretch the default region.
+- A region with no volume counts as covered. That includes the default region when no box has any
+  volume.
+- Labels needn't be unique. Two boxes with one label are still two boxes, each with its own share.
+- The layers run from depth 1 to the deepest that occurs, and include those with no volume.
+- Which uncovered spot is reported isn't specified, but the same input always gives the same one.

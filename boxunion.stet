@@ -66,7 +66,7 @@ pub fn Report.uncovered_volume(self) -> Int fails Overflow {
   Int.of(whole - @union) else fail Overflow {}
 }
 
-// Works out everything. If you only need a part of it, the functions below are much faster.
+// Works out everything. If you only need a part of it, the functions below can be much faster.
 pub fn measure(boxes: [LabeledBox], within: Region? = none) -> Report
     fails MixedDimensions | Overflow {
   claim if succeeds { is_right_about_gaps(result.gap, boxes, result.within) }
