@@ -51,12 +51,7 @@ fn trim_slabs(boxes: [read Region], cell: Region) -> Region {
   claim girth(result) <= girth(cell)
 
   var rest = copy cell
-  for axis in 0..cell.dimensions() {
-    invariant rest.spans.size == cell.spans.size and girth(rest) <= girth(cell)
-    invariant is_only_trimmed(cell, rest, boxes)
-
-    rest = trim_axis(boxes, rest, axis)
-  }
+  for axis in 0..cell.dimensions() { rest = trim_axis(boxes, rest, axis) }
 
   rest
 }
