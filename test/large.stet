@@ -1,5 +1,6 @@
-// Times each measurement on large inputs of several shapes, and checks that the answers agree.
-import boxunion { LabeledBox, find_gap, measure, sole_shares, union_volume }
+// Times each measurement on large inputs of several shapes. It checks that the answers agree, and
+// works out some of the shares in another way.
+import boxunion { LabeledBox, Share, find_gap, measure, sole_shares, union_volume }
 import random
 
 // Scattered boxes seldom meet, and piled ones meet most of the others. A front is a set of
@@ -74,6 +75,50 @@ fn random_span(edit rng: random.Rng, side: Int, longest: Int) -> (Int, Int) {
   (from, from + length)
 }
 
+// Returns what's left of a block once the others are carved out of it, one at a time. This calls
+// nothing of the package's.
+// allow(may-not-terminate): an offcut misses the knife, so each level has fewer boxes near it.
+fn volume_left(block: Bounds, others: [read Bounds]) -> Int {
+  near = others.filter(other => shared_volume(block, other) > 0)
+  knife = near.max_by(other => shared_volume(block, other)) else return shared_volume(block, block)
+
+  var rest = copy block, left = 0
+  for axis, (knife_from, knife_to) in knife {
+    (from, to) = rest[axis]
+    for offcut in [(from, knife_from), (knife_to, to)] {
+      if offcut.0 >= offcut.1 { continue }
+
+      rest[axis] = offcut
+      left += volume_left(rest, near)
+    }
+
+    rest[axis] = (max(from, knife_from), min(to, knife_to))
+  }
+
+  left
+}
+
+fn shared_volume(a: Bounds, b: Bounds) -> Int {
+  var volume = 1
+  for axis, (from, to) in a { volume *= max(0, min(to, b[axis].1) - max(from, b[axis].0)) }
+  volume
+}
+
+// Most shares in a pile are 0, so this samples those that are and those that aren't separately.
+fn check_shares(scene: [Bounds], shares: [Share], samples: Int) {
+  everyone = List.filled_by(scene.size, index => index)
+  for _, group in everyone.group_by(index => shares[index].volume == 0) {
+    for at in 0..group.size by group.size.ceil_div(samples) {
+      index = group[at]
+      others: List<read Bounds> =
+        everyone.filter(other => other != index).map(other => scene[other])
+      if shares[index].volume != volume_left(scene[index], others) {
+        panic("box {index}'s share isn't what's left when the others are carved out of it")
+      }
+    }
+  }
+}
+
 fn timed<T, E>(name: Str, edit line: Text, work: fn() -> T fails E) -> T fails E {
   start = Clock.monotonic()
   answer = work()
@@ -82,7 +127,8 @@ fn timed<T, E>(name: Str, edit line: Text, work: fn() -> T fails E) -> T fails E
 }
 
 fn run(shape: Shape, dimensions: Int, count: Int) {
-  boxes = generate(shape, dimensions, count).map(bounds => LabeledBox(shape.name, bounds))
+  scene = generate(shape, dimensions, count)
+  boxes = scene.map(bounds => LabeledBox(shape.name, bounds))
   var line = "{shape.name.pad_end(9)} {dimensions}D {count.with_commas().pad_start(9)}"
   union = timed("union", edit line, () => union_volume(boxes))
   shares = timed("shares", edit line, () => sole_shares(boxes))
@@ -102,6 +148,9 @@ fn run(shape: Shape, dimensions: Int, count: Int) {
   for box in boxes { stacked += box.bounds.volume() }
   for layer in report.layers { stacked -= i128(layer.depth) * layer.volume }
   if stacked != 0 { panic("the layers don't add up to the boxes' volumes") }
+
+  // A plate of a lattice is carved into about a million blocks.
+  check_shares(scene, shares, samples: if shape == :lattice { 2 } else { 25 })
 }
 
 fn main() {
