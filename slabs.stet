@@ -2,10 +2,15 @@
 // one. A spot's depth is then the sum of one depth for each axis, so the axes can be swept one at a
 // time, and the grid that the slabs form never has to be cut up.
 
+part proofs/slabs
+
 import ./region { Region, Span }
 
+// A box's span on the one axis where it falls short of the cell. Only proofs keep these.
+pub data Slab { box: Size, axis: Int, span: Span }
+
 // Where a slab begins (a step of 1) or ends (a step of -1).
-type Edge { at: Int, box: Int, step: Int }
+type Edge { at: Int, box: Size, step: Int } where step == 1 or step == -1
 
 // A length or a volume. Every length fits, and a volume that doesn't stops at the largest u64. That
 // lets a cell's uncovered part be of any size, and any covered part that large is still an overflow
@@ -13,7 +18,19 @@ type Edge { at: Int, box: Int, step: Int }
 pub type Amount = u64
 
 // A volume that one box covers alone. A box may have several.
-pub data Patch { box: Int, volume: Amount }
+pub data Patch { box: Size, volume: Amount }
+
+pub spec fn volume_of_box(patches: [Patch], box: Int) -> Int {
+  claim result >= 0
+
+  patches.sum(patch => if patch.box == box { Int(patch.volume) } else { 0 })
+}
+
+pub spec fn are_patches_of(patches: [Patch], slabs: [Slab]) -> Bool {
+  every patch in patches {
+    any slab in slabs { slab.box == patch.box }
+  }
+}
 
 fn Patch.scale(edit self, factor: Amount) { @volume = @volume.saturating_mul(factor) }
 
@@ -27,14 +44,29 @@ pub type Slabs {
   // Item i is the volume that exactly i slabs cover.
   pub readonly volumes: List<Amount> = [],
   pub readonly patches: List<Patch> = [],
+  pub readonly added: ProofOnly<List<Slab>> = proof_only([]),
 }
+  claim every axis, edges in @edges { are_edges_of(edges, @added, axis) }
+
+pub spec fn Slabs.dimensions(self) -> Int { @edges.size }
 
 pub fn Slabs.new(dimensions: Int) -> Slabs {
+  proved require 0 <= dimensions <= 1 << 48
+
+  claim result.dimensions() == dimensions and result.added.is_empty()
+
   Slabs { edges: List.filled(dimensions, List<Edge>()) }
 }
 
 // Adds a slab for the next call of `measure`. Its span has to be within the cell's.
-pub fn Slabs.add(edit self, box: Int, axis: Int, span: Span) {
+pub fn Slabs.add(edit self, box: Size, axis: Int, span: Span) {
+  proved require 0 <= axis < @dimensions()
+
+  claim @added == old @added + [Slab { box, axis, span }]
+  claim @dimensions() == (old self).dimensions()
+
+  proof edges_of_one_more(@edges, @added, Slab { box, axis, span })
+  @added = proof_only(@added + [Slab { box, axis, span }])
   @edges[axis].push(Edge { at: span.from, box, step: 1 })
   @edges[axis].push(Edge { at: span.to, box, step: -1 })
 }
@@ -42,12 +74,21 @@ pub fn Slabs.add(edit self, box: Int, axis: Int, span: Span) {
 // Works out `volumes` and `patches`, and forgets the slabs. A depth of `depth_limit` or more may be
 // counted under any other such depth.
 pub fn Slabs.measure(edit self, cell: Region, depth_limit: Int) {
+  proved require cell.spans.size == @dimensions(), depth_limit > 0
+  proved require every slab in @added {
+    every axis, side in cell.spans { slab.axis != axis or side.covers(slab.span) }
+  }
+
+  claim @added.is_empty() and @dimensions() == (old self).dimensions()
+
   @patches.clear()
   @volumes.clear()
   @volumes.push(1)
 
   // After each pass, the answers are right for the axes so far.
   for axis, side in cell.spans {
+    invariant @added == old @added and @dimensions() == (old self).dimensions()
+
     earlier_patches = @patches.size
     @sweep(axis, side, depth_limit)
 
@@ -58,21 +99,61 @@ pub fn Slabs.measure(edit self, cell: Region, depth_limit: Int) {
     convolve(@volumes, @lengths, edit @spare)
     swap(edit @volumes, edit @spare)
   }
+
+  for edit edges in @edges { edges.clear() }
+  @added = proof_only([])
 }
 
 // Works out one axis's `lengths`, and adds a patch for each length that one slab covers alone.
 fn Slabs.sweep(edit self, axis: Int, side: Span, depth_limit: Int) {
+  proved require 0 <= axis < @dimensions(), depth_limit > 0
+  proved require every slab in @added { slab.axis != axis or side.covers(slab.span) }
+
+  claim @added == old @added and @dimensions() == (old self).dimensions()
+  claim are_lengths_of(@lengths, @added, axis, side, depth_limit)
+  claim (old @patches).is_prefix_of(@patches)
+  claim are_patches_of(@patches[(old @patches).size..], @added)
+  claim every box: Size {
+    volume_of_box(@patches[(old @patches).size..], box)
+      == length_alone(@added, axis, side.from, side.to, box)
+  }
+
+  spec unsorted = @edges[axis]
   @edges[axis].sort_by(edge => edge.at)
+  proof order_is_free(unsorted, @edges[axis], @added, axis)
+  spec edges = @edges[axis]
+  spec earlier = @patches
+  prove every edge in edges { side.from <= edge.at <= side.to }
+
   @lengths.clear()
   @lengths.grow_to(min(@edges[axis].size / 2, depth_limit) + 1, 0)
 
   // At a depth of 1, the sum of the open boxes' numbers is the number of the only one.
-  var at = side.from, depth = 0, open_boxes = 0
-  for edge in @edges[axis] {
+  var at = side.from, depth = 0, open_boxes: i128 = 0
+  for passed, edge in @edges[axis] {
+    invariant at == if passed == 0 { side.from } else { edges[passed - 1].at }
+    invariant depth == steps(edges[..passed]) and open_boxes == box_steps(edges[..passed])
+    invariant @lengths.size == min(edges.size / 2, depth_limit) + 1
+    invariant every i, length in @lengths {
+      length == length_at_depth(@added, axis, side.from, at, depth_limit, i)
+    }
+
+    invariant earlier.is_prefix_of(@patches) and are_patches_of(@patches[earlier.size..], @added)
+    invariant every box: Size {
+      volume_of_box(@patches[earlier.size..], box) == length_alone(@added, axis, side.from, at, box)
+    }
+
+    proof between_edges(edges, @added, axis, passed, at, edge.at)
+    proof one_more_stretch(@added, axis, side.from, at, edge.at, depth_limit, depth, open_boxes)
+    spec patches = @patches[earlier.size..]
     length = distance(at, edge.at)
     if length > 0 {
       @lengths[min(depth, depth_limit)] += length
-      if depth == 1 { @patches.push(Patch { box: open_boxes, volume: length }) }
+      if depth == 1 {
+        @patches.push(Patch { box: Size(open_boxes), volume: length })
+        prove @patches[earlier.size..]
+          == patches + [Patch { box: Size(open_boxes), volume: length }]
+      }
     }
 
     at = edge.at
@@ -80,8 +161,9 @@ fn Slabs.sweep(edit self, axis: Int, side: Span, depth_limit: Int) {
     open_boxes += edge.step * edge.box
   }
 
+  proof between_edges(edges, @added, axis, edges.size, at, side.to)
+  proof one_more_stretch(@added, axis, side.from, at, side.to, depth_limit, 0, open_boxes)
   @lengths[0] += distance(at, side.to)
-  @edges[axis].clear()
 }
 
 fn distance(from: Int, to: Int) -> Amount { u64(i128(to) - from) }
