@@ -4,10 +4,61 @@
 
 part proofs/slabs
 
-import ./region { Region, Span }
+import ./region { Region, Span, is_inside }
+import ./spots { axes_multiply, lists_every_spot, spots_of }
 
 // A box's span on the one axis where it falls short of the cell. Only proofs keep these.
 pub data Slab { box: Size, axis: Int, span: Span }
+
+// A spot may have only the first few axes, and is then in none of the slabs of the others.
+pub spec fn Slab.has(self, spot: [Int]) -> Bool {
+  0 <= @axis < spot.size and @span.from <= spot[@axis] < @span.to
+}
+
+pub spec fn depth_in(slabs: [Slab], spot: [Int]) -> Int { slabs.count(slab => slab.has(spot)) }
+
+// The sum of the numbers of the boxes that are there.
+pub spec fn boxes_in(slabs: [Slab], spot: [Int]) -> Int {
+  slabs.sum(slab => if slab.has(spot) { Int(slab.box) } else { 0 })
+}
+
+// The depth that a spot is counted under, which is its own unless that has reached the limit.
+pub spec fn counted_depth(slabs: [Slab], spot: [Int], limit: Int) -> Int {
+  opaque
+
+  claim if limit > 0 {
+    result >= 0 and min(result, limit) == min(depth_in(slabs, spot), limit)
+  }
+
+  at = spot.last() else return 0
+  earlier = spot[..spot.size - 1]
+  proof one_more_axis(slabs, earlier, at)
+  prove earlier + [at] == spot
+  counted_depth(slabs, earlier, limit) + min(depth_on(slabs, earlier.size, at), limit)
+}
+
+pub spec fn slab_layer(slabs: [Slab], cell: [Span], limit: Int, depth: Int) -> Int {
+  spots_of(cell).count(spot => counted_depth(slabs, spot, limit) == depth)
+}
+
+pub spec fn slab_share(slabs: [Slab], cell: [Span], box: Int) -> Int {
+  spots_of(cell).count(spot => depth_in(slabs, spot) == 1 and boxes_in(slabs, spot) == box)
+}
+
+pub spec fn are_volumes_of(volumes: [Amount], slabs: [Slab], cell: [Span], limit: Int) -> Bool {
+  limit > 0
+    and volumes.size > 0
+    and (every depth, volume in volumes {
+      volume == saturated(slab_layer(slabs, cell, limit, depth))
+    })
+    and every spot in spots_of(cell) { counted_depth(slabs, spot, limit) < volumes.size }
+}
+
+pub spec fn are_shares_of(patches: [Patch], slabs: [Slab], cell: [Span]) -> Bool {
+  are_patches_of(patches, slabs) and every box: Size {
+    saturated(volume_of_box(patches, box)) == saturated(slab_share(slabs, cell, box))
+  }
+}
 
 // Where a slab begins (a step of 1) or ends (a step of -1).
 type Edge { at: Int, box: Size, step: Int } where step == 1 or step == -1
@@ -16,6 +67,8 @@ type Edge { at: Int, box: Size, step: Int } where step == 1 or step == -1
 // lets a cell's uncovered part be of any size, and any covered part that large is still an overflow
 // when it's converted to an Int. Sums and products keep that meaning, as no amount is negative.
 pub type Amount = u64
+
+pub spec fn saturated(exact: Int) -> Int { min(exact, u64.max_value()) }
 
 // A volume that one box covers alone. A box may have several.
 pub data Patch { box: Size, volume: Amount }
@@ -32,7 +85,11 @@ pub spec fn are_patches_of(patches: [Patch], slabs: [Slab]) -> Bool {
   }
 }
 
-fn Patch.scale(edit self, factor: Amount) { @volume = @volume.saturating_mul(factor) }
+fn scale(edit patches: [Patch], factor: Amount) {
+  claim is_scaled(patches, old patches, factor)
+
+  for edit patch in patches { patch.volume = patch.volume.saturating_mul(factor) }
+}
 
 // One of these serves every cell in turn, so that its lists are only allocated once.
 pub type Slabs {
@@ -79,27 +136,43 @@ pub fn Slabs.measure(edit self, cell: Region, depth_limit: Int) {
     every axis, side in cell.spans { slab.axis != axis or side.covers(slab.span) }
   }
 
+  claim are_volumes_of(@volumes, old @added, cell.spans, depth_limit)
+  claim are_shares_of(@patches, old @added, cell.spans)
   claim @added.is_empty() and @dimensions() == (old self).dimensions()
 
   @patches.clear()
   @volumes.clear()
   @volumes.push(1)
 
+  proof no_axes_yet(@added, cell.spans[..0], depth_limit)
+
   // After each pass, the answers are right for the axes so far.
   for axis, side in cell.spans {
     invariant @added == old @added and @dimensions() == (old self).dimensions()
+    invariant are_volumes_of(@volumes, @added, cell.spans[..axis], depth_limit)
+    invariant are_shares_of(@patches, @added, cell.spans[..axis])
 
+    spec before = @patches
     earlier_patches = @patches.size
     @sweep(axis, side, depth_limit)
 
+    spec swept = @patches[earlier_patches..]
+
     // A slab is alone only where every other axis is uncovered.
-    for edit patch in @patches[..earlier_patches] { patch.scale(@lengths[0]) }
-    for edit patch in @patches[earlier_patches..] { patch.scale(@volumes[0]) }
+    scale(edit @patches[..earlier_patches], @lengths[0])
+    scale(edit @patches[earlier_patches..], @volumes[0])
+    proof shares_with_one_more_axis(
+      @added, cell.spans, axis, depth_limit, @volumes, @lengths, before, swept, @patches,
+    )
 
     convolve(@volumes, @lengths, edit @spare)
+    proof volumes_with_one_more_axis(
+      @added, cell.spans, axis, depth_limit, @volumes, @lengths, @spare,
+    )
     swap(edit @volumes, edit @spare)
   }
 
+  prove cell.spans[..cell.spans.size] == cell.spans
   for edit edges in @edges { edges.clear() }
   @added = proof_only([])
 }
@@ -170,15 +243,28 @@ fn distance(from: Int, to: Int) -> Amount { u64(i128(to) - from) }
 
 // Sets item k of `product` to the sum of a[i] * b[j] wherever i + j is k.
 fn convolve(a: [Amount], b: [Amount], edit product: List<Amount>) {
+  proved require a.size > 0, b.size > 0
+
+  claim is_convolution(product, a, b)
+
   product.clear()
   product.grow_to(a.size + b.size - 1, 0)
 
   // In a deep pile, only a narrow band of depths occurs.
+  proof convolution_of_zeros(a, b, a.size)
   first = b.find_where(length => length > 0) else return
   last = b.find_last_where(length => length > 0) else return
   for i, volume in a {
+    invariant product.size == a.size + b.size - 1
+    invariant every k, item in product { item == saturated(convolution(a, b, k, i)) }
+
     if volume == 0 { continue }
-    for j in first..=last {
+    for j in first..last + 1 {
+      invariant product.size == a.size + b.size - 1
+      invariant every k, item in product {
+        item == saturated(convolution(a, b, k, if k < i + j { i + 1 } else { i }))
+      }
+
       product[i + j] = product[i + j].saturating_add(volume.saturating_mul(b[j]))
     }
   }

@@ -185,3 +185,335 @@ proof fn few_slabs(slabs: [Slab], axis: Int, at: Int) {
     any slab in slabs { slab.box == boxes_on(slabs, axis, at) }
   }
 }
+
+// Multiplying the axes together.
+
+proof fn one_more_axis(slabs: [Slab], spot: [Int], at: Int) {
+  claim depth_in(slabs, spot + [at]) == depth_in(slabs, spot) + depth_on(slabs, spot.size, at)
+  claim boxes_in(slabs, spot + [at]) == boxes_in(slabs, spot) + boxes_on(slabs, spot.size, at)
+  claim if depth_in(slabs, spot) == 0 { boxes_in(slabs, spot) == 0 }
+  claim if depth_on(slabs, spot.size, at) == 0 { boxes_on(slabs, spot.size, at) == 0 }
+
+  prove every slab in slabs {
+    Int(slab.has(spot + [at])) == Int(slab.has(spot)) + Int(slab.is_at(spot.size, at))
+  }
+}
+
+proof fn counted_with_one_more_axis(slabs: [Slab], spot: [Int], at: Int, limit: Int) {
+  require limit > 0
+
+  claim counted_depth(slabs, spot + [at], limit)
+    == counted_depth(slabs, spot, limit) + min(depth_on(slabs, spot.size, at), limit)
+  claim (spot + [at])[..spot.size] == spot
+
+  unfold counted_depth(slabs, spot + [at], limit)
+  prove (spot + [at])[..spot.size] == spot
+}
+
+proof fn no_axes_yet(slabs: [Slab], cell: [Span], limit: Int) {
+  require cell.is_empty(), limit > 0
+
+  claim are_volumes_of([1], slabs, cell, limit) and are_shares_of([], slabs, cell)
+
+  prove spots_of(cell).size == 1
+  prove every spot in spots_of(cell) {
+    depth_in(slabs, spot) == 0 and counted_depth(slabs, spot, limit) == 0
+  }
+}
+
+// It makes no difference to a saturated product whether a factor was saturated first.
+proof fn saturated_product(a: Int, b: Int) {
+  require a >= 0, b >= 0
+
+  claim saturated(saturated(a) * b) == saturated(a * b)
+  claim saturated(a) * b >= 0 and a * b >= 0
+}
+
+spec fn item_or_zero(items: [Amount], at: Int) -> Int {
+  if 0 <= at < items.size { items[at] } else { 0 }
+}
+
+// The sum of a[i] * b[k - i], for each i below `count`.
+spec fn convolution(a: [Amount], b: [Amount], k: Int, count: Int) -> Int {
+  decreases count
+  claim result >= 0
+
+  if count <= 0 { return 0 }
+  convolution(a, b, k, count - 1) + item_or_zero(a, count - 1) * item_or_zero(b, k - (count - 1))
+}
+
+spec fn is_convolution(product: [Amount], a: [Amount], b: [Amount]) -> Bool {
+  product.size == a.size + b.size - 1
+    and every k, item in product { item == saturated(convolution(a, b, k, a.size)) }
+}
+
+proof fn convolution_of_zeros(a: [Amount], b: [Amount], count: Int) {
+  decreases count
+  claim if every item in b { item == 0 } {
+    every k: Int { convolution(a, b, k, count) == 0 }
+  }
+
+  if count > 0 { convolution_of_zeros(a, b, count - 1) }
+}
+
+proof fn volumes_with_one_more_axis(
+  slabs: [Slab],
+  cell: [Span],
+  axis: Int,
+  limit: Int,
+  volumes: [Amount],
+  lengths: [Amount],
+  product: [Amount],
+) {
+  require 0 <= axis < cell.size, are_volumes_of(volumes, slabs, cell[..axis], limit)
+  require are_lengths_of(lengths, slabs, axis, cell[axis], limit),
+    is_convolution(product, volumes, lengths)
+
+  claim are_volumes_of(product, slabs, cell[..axis + 1], limit)
+
+  prove every spot in spots_of(cell[..axis + 1]) {
+    counted_depth(slabs, spot[..axis], limit) < volumes.size
+      and counted_depth(slabs, spot, limit) < product.size
+  } by {
+    prove is_inside(spot[..axis], cell[..axis])
+    lists_every_spot(cell[..axis], spot[..axis])
+    unfold counted_depth(slabs, spot, limit)
+    few_slabs(slabs, axis, spot[axis])
+  }
+
+  prove every depth, volume in product {
+    volume == saturated(slab_layer(slabs, cell[..axis + 1], limit, depth))
+  } by {
+    convolution_counts(slabs, cell, axis, limit, volumes, lengths, depth, volumes.size)
+    prove shallow_layer(slabs, cell, axis, limit, depth, volumes.size)
+      == slab_layer(slabs, cell[..axis + 1], limit, depth)
+  }
+}
+
+// The part of a layer in which the axes before `axis` give a depth of less than `below`.
+spec fn shallow_layer(
+  slabs: [Slab],
+  cell: [Span],
+  axis: Int,
+  limit: Int,
+  depth: Int,
+  below: Int,
+) -> Int {
+  require 0 <= axis < cell.size, limit > 0
+
+  spots_of(cell[..axis + 1]).count(
+    spot => earlier_depth(slabs, spot, limit) < below and counted_depth(slabs, spot, limit) == depth
+  )
+}
+
+spec fn earlier_depth(slabs: [Slab], spot: [Int], limit: Int) -> Int {
+  counted_depth(slabs, spot[..max(spot.size - 1, 0)], limit)
+}
+
+proof fn convolution_counts(
+  slabs: [Slab],
+  cell: [Span],
+  axis: Int,
+  limit: Int,
+  volumes: [Amount],
+  lengths: [Amount],
+  depth: Int,
+  below: Int,
+) {
+  require 0 <= axis < cell.size, are_volumes_of(volumes, slabs, cell[..axis], limit)
+  require are_lengths_of(lengths, slabs, axis, cell[axis], limit), 0 <= below <= volumes.size
+  decreases below
+
+  claim saturated(convolution(volumes, lengths, depth, below))
+    == saturated(shallow_layer(slabs, cell, axis, limit, depth, below))
+
+  if below > 0 {
+    i = below - 1
+    convolution_counts(slabs, cell, axis, limit, volumes, lengths, depth, i)
+    one_more_term(slabs, cell, axis, limit, depth, i)
+    length_of_any_depth(lengths, slabs, axis, cell[axis], limit, depth - i)
+    saturated_product(slab_layer(slabs, cell[..axis], limit, i), item_or_zero(lengths, depth - i))
+  }
+}
+
+proof fn length_of_any_depth(
+  lengths: [Amount],
+  slabs: [Slab],
+  axis: Int,
+  side: Span,
+  limit: Int,
+  depth: Int,
+) {
+  require are_lengths_of(lengths, slabs, axis, side, limit), limit > 0
+
+  claim item_or_zero(lengths, depth)
+    == length_at_depth(slabs, axis, side.from, side.to, limit, depth)
+
+  unfold length_at_depth(slabs, axis, side.from, side.to, limit, depth)
+  prove every at in range_list(side.from, side.to) {
+    0 <= min(depth_on(slabs, axis, at), limit) < lengths.size
+  } by {
+    few_slabs(slabs, axis, at)
+  }
+}
+
+proof fn one_more_term(slabs: [Slab], cell: [Span], axis: Int, limit: Int, depth: Int, i: Int) {
+  require 0 <= axis < cell.size, limit > 0
+
+  claim shallow_layer(slabs, cell, axis, limit, depth, i + 1)
+    == shallow_layer(slabs, cell, axis, limit, depth, i)
+      + slab_layer(slabs, cell[..axis], limit, i) * length_at_depth(
+        slabs,
+        axis,
+        cell[axis].from,
+        cell[axis].to,
+        limit,
+        depth - i,
+      )
+
+  unfold length_at_depth(slabs, axis, cell[axis].from, cell[axis].to, limit, depth - i)
+  prove every spot in spots_of(cell[..axis]) {
+    every at in cell[axis].from..cell[axis].to {
+      earlier_depth(slabs, spot + [at], limit) == counted_depth(slabs, spot, limit)
+        and counted_depth(slabs, spot + [at], limit)
+          == counted_depth(slabs, spot, limit) + min(depth_on(slabs, axis, at), limit)
+    }
+  } by {
+    counted_with_one_more_axis(slabs, spot, at, limit)
+  }
+
+  axes_multiply(
+    cell,
+    axis,
+    spot => earlier_depth(slabs, spot, limit) == i and counted_depth(slabs, spot, limit) == depth,
+    spot => counted_depth(slabs, spot, limit) == i,
+    at => min(depth_on(slabs, axis, at), limit) == depth - i,
+  )
+  prove shallow_layer(slabs, cell, axis, limit, depth, i + 1)
+    == shallow_layer(slabs, cell, axis, limit, depth, i) + spots_of(cell[..axis + 1]).count(
+      spot => earlier_depth(slabs, spot, limit) == i and counted_depth(slabs, spot, limit) == depth
+    )
+}
+
+spec fn is_scaled(scaled: [Patch], patches: [Patch], factor: Int) -> Bool {
+  scaled.size == patches.size and every at, patch in patches {
+    scaled[at].box == patch.box and scaled[at].volume == saturated(patch.volume * factor)
+  }
+}
+
+proof fn scaling_adds_up(scaled: [Patch], patches: [Patch], factor: Int, box: Int) {
+  require is_scaled(scaled, patches, factor), factor >= 0
+  decreases patches.size
+
+  claim saturated(volume_of_box(scaled, box)) == saturated(volume_of_box(patches, box) * factor)
+
+  if patches.size > 0 {
+    last = patches.size - 1
+    scaling_adds_up(scaled[..last], patches[..last], factor, box)
+    prove patches == patches[..last] + [patches[last]] and scaled == scaled[..last] + [scaled[last]]
+  }
+}
+
+proof fn shares_with_one_more_axis(
+  slabs: [Slab],
+  cell: [Span],
+  axis: Int,
+  limit: Int,
+  volumes: [Amount],
+  lengths: [Amount],
+  before: [Patch],
+  swept: [Patch],
+  patches: [Patch],
+) {
+  require 0 <= axis < cell.size, are_volumes_of(volumes, slabs, cell[..axis], limit)
+  require are_lengths_of(lengths, slabs, axis, cell[axis], limit)
+  require are_shares_of(before, slabs, cell[..axis]), are_patches_of(swept, slabs)
+  require every box: Size {
+    volume_of_box(swept, box) == length_alone(slabs, axis, cell[axis].from, cell[axis].to, box)
+  }
+
+  require before.size <= patches.size
+  require is_scaled(patches[..before.size], before, lengths[0]),
+    is_scaled(patches[before.size..], swept, volumes[0])
+
+  claim are_shares_of(patches, slabs, cell[..axis + 1])
+
+  prove patches == patches[..before.size] + patches[before.size..]
+  prove are_patches_of(patches[..before.size], slabs)
+    and are_patches_of(patches[before.size..], slabs)
+  prove every box: Size {
+    saturated(volume_of_box(patches, box)) == saturated(slab_share(slabs, cell[..axis + 1], box))
+  } by {
+    scaling_adds_up(patches[..before.size], before, lengths[0], box)
+    scaling_adds_up(patches[before.size..], swept, volumes[0], box)
+    saturated_product(volume_of_box(before, box), lengths[0])
+    saturated_product(slab_share(slabs, cell[..axis], box), lengths[0])
+    saturated_product(slab_layer(slabs, cell[..axis], limit, 0), volume_of_box(swept, box))
+    alone_on_one_axis(slabs, cell, axis, limit, box)
+    prove volume_of_box(patches, box)
+      == volume_of_box(patches[..before.size], box) + volume_of_box(patches[before.size..], box)
+  }
+}
+
+// A box is alone either on the earlier axes or on the latest, and the rest are uncovered.
+proof fn alone_on_one_axis(slabs: [Slab], cell: [Span], axis: Int, limit: Int, box: Int) {
+  require 0 <= axis < cell.size, limit > 0
+
+  spec side = cell[axis]
+
+  claim slab_share(slabs, cell[..axis + 1], box)
+    == slab_share(slabs, cell[..axis], box) * length_at_depth(
+      slabs,
+      axis,
+      side.from,
+      side.to,
+      limit,
+      0,
+    )
+      + slab_layer(slabs, cell[..axis], limit, 0) * length_alone(
+        slabs, axis, side.from, side.to, box,
+      )
+
+  unfold length_at_depth(slabs, axis, side.from, side.to, limit, 0)
+  unfold length_alone(slabs, axis, side.from, side.to, box)
+  prove every spot in spots_of(cell[..axis]) {
+    every at in side.from..side.to {
+      is_alone_with(slabs, spot + [at], box, false)
+          == (depth_in(slabs, spot) == 1
+            and boxes_in(slabs, spot) == box
+            and min(depth_on(slabs, axis, at), limit) == 0)
+        and is_alone_with(slabs, spot + [at], box, true)
+          == (counted_depth(slabs, spot, limit) == 0
+            and depth_on(slabs, axis, at) == 1
+            and boxes_on(slabs, axis, at) == box)
+    }
+  } by {
+    one_more_axis(slabs, spot, at)
+  }
+
+  axes_multiply(
+    cell,
+    axis,
+    spot => is_alone_with(slabs, spot, box, false),
+    spot => depth_in(slabs, spot) == 1 and boxes_in(slabs, spot) == box,
+    at => min(depth_on(slabs, axis, at), limit) == 0,
+  )
+  axes_multiply(
+    cell,
+    axis,
+    spot => is_alone_with(slabs, spot, box, true),
+    spot => counted_depth(slabs, spot, limit) == 0,
+    at => depth_on(slabs, axis, at) == 1 and boxes_on(slabs, axis, at) == box,
+  )
+  prove slab_share(slabs, cell[..axis + 1], box)
+    == spots_of(cell[..axis + 1]).count(spot => is_alone_with(slabs, spot, box, false))
+      + spots_of(cell[..axis + 1]).count(spot => is_alone_with(slabs, spot, box, true))
+}
+
+// Whether a box is alone at a spot, by a slab that is or isn't on the spot's last axis.
+spec fn is_alone_with(slabs: [Slab], spot: [Int], box: Int, is_on_last: Bool) -> Bool {
+  at = spot.last() else return false
+  depth_in(slabs, spot) == 1
+    and boxes_in(slabs, spot) == box
+    and is_on_last == (depth_on(slabs, spot.size - 1, at) > 0)
+}
