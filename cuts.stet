@@ -5,19 +5,40 @@ import ./region { Region, Span }
 
 pub data Cut { axis: Int, at: Int }
 
+// The sum of a cell's sides, which each cut makes smaller.
+pub spec fn girth(cell: [Span]) -> Int { cell.sum(side => side.to - side.from) }
+
+pub spec fn has_face_inside(span: Span?, side: Span) -> Bool {
+  span is some(faces) and (side.from < faces.from < side.to or side.from < faces.to < side.to)
+}
+
 // Cuts at the median face, on the first axis from `start` that has any inside the cell. Each cut
 // halves the faces on its axis, so a recursion is only about log2(boxes) deep for each axis.
 // `span_of` gives a box's span on an axis, or none to leave that box out.
 pub fn at_median<T>(boxes: [T], cell: Region, start: Int, span_of: fn(T, Int) -> Span?) -> Cut {
+  proved require 0 <= start <= cell.spans.size
+  proved require any box in boxes {
+    any axis, side in cell.spans { has_face_inside(span_of(box, axis), side) }
+  }
+
   claim 0 <= result.axis < cell.spans.size
   claim cell.spans[result.axis].from < result.at < cell.spans[result.axis].to
 
   for turn in 0..cell.dimensions() {
+    invariant every axis, side in cell.spans {
+      if turn_of(axis, start, cell.spans.size) < turn {
+        every box in boxes { not has_face_inside(span_of(box, axis), side) }
+      }
+    }
+
     axis = (start + turn) % cell.dimensions()
     side = cell.spans[axis]
     var faces = List<Int>()
     faces.reserve(2 * boxes.size)
-    for box in boxes {
+    for at, box in boxes {
+      invariant faces.is_empty()
+        == every other in boxes[..at] { not has_face_inside(span_of(other, axis), side) }
+
       span = span_of(box, axis) else continue
       if side.from < span.from < side.to { faces.push(span.from) }
       if side.from < span.to < side.to { faces.push(span.to) }
@@ -30,5 +51,10 @@ pub fn at_median<T>(boxes: [T], cell: Region, start: Int, span_of: fn(T, Int) ->
     return Cut { axis, at: faces[middle] }
   }
 
+  prove false
   panic("a box that overlaps a cell without spanning it has a face inside it")
+}
+
+spec fn turn_of(axis: Int, start: Int, dimensions: Int) -> Int {
+  if axis >= start { axis - start } else { axis - start + dimensions }
 }

@@ -1,18 +1,23 @@
 // Measures boxes by dividing space. Each cell keeps only the boxes that cover a part of it. One
 // that misses the cell is discarded, and one that spans it is factored out.
 
-import ./cuts
-import ./region { Overflow, Region, Span }
-import ./slabs { Amount, Slabs }
+part proofs/division
+
+import ./cuts { girth }
+import ./exact { depth_at }
+import ./flat_boxes { FlatBoxes }
+import ./region { Overflow, Region, Span, exact_volume, is_inside }
+import ./slabs { Amount, Slab, Slabs, depth_in }
+import ./spots { is_part_of, lists_every_spot, spots_of }
 
 // A box that covers a part of the current cell, and the number of axes on which it falls short of
 // spanning that cell.
-type Piece { box: Int, short_axes: Int }
+type Piece { box: Size, short_axes: Int }
 
 fn Piece.is_slab(self) -> Bool { @short_axes == 1 }
 
 // The boxes that span a cell: how many there are, and which one it is if there's only one.
-type Cover { depth: Int = 0, last_box: Int = 0 }
+type Cover { depth: Int = 0, last_box: Size = 0 }
 
 pub data Totals {
   union: Int,
@@ -24,8 +29,7 @@ pub data Totals {
 }
 
 type Division {
-  // The spans of every box, one box after another.
-  spans: List<Span>,
+  boxes: FlatBoxes,
   depth_limit: Int,
   cell: Region,
   totals: Totals,
@@ -38,9 +42,12 @@ type Division {
 // further, which saves most of the work if the boxes overlap a lot.
 pub fn measure(boxes: [read Region], within: Region, depth_limit: Int) -> Totals fails Overflow {
   require depth_limit > 0
+  proved require every box in boxes { box.spans.size == within.spans.size }
+
+  claim terminates
 
   var division = Division {
-    spans: boxes.flat_map(box => box.spans),
+    boxes: FlatBoxes(boxes, within.dimensions()),
     depth_limit,
     cell: within,
     slabs: Slabs(within.dimensions()),
@@ -49,15 +56,39 @@ pub fn measure(boxes: [read Region], within: Region, depth_limit: Int) -> Totals
 
   var cover = Cover {}
   for box, bounds in boxes {
+    invariant are_in_cell(division.pieces, cover, boxes, within.spans)
+    invariant cover.depth + division.pieces.size <= box
+    invariant every spot in spots_of(within.spans) {
+      depth_by(division.pieces, cover, boxes, spot) == depth_at(spot, boxes[..box])
+    }
+
+    prove boxes[..box + 1] == boxes[..box] + [bounds]
+    proof discarding(bounds.spans, within.spans)
     if not bounds.overlaps(within) { continue }
 
-    var short_axes = 0
-    for axis, span in bounds.spans { short_axes += Int(not span.covers(within.spans[axis])) }
-    division.keep(Piece { box, short_axes }, edit cover)
+    piece = Piece { box, short_axes: count_short_axes(bounds, within) }
+    proof keeping(division.pieces, cover, boxes, within.spans, piece)
+    division.keep(piece, edit cover)
   }
 
   division.visit(0, cover, 0)
   division.totals
+}
+
+fn count_short_axes(box: Region, cell: Region) -> Int {
+  proved require box.spans.size == cell.spans.size
+
+  claim result == short_axes_of(box.spans, cell.spans)
+
+  var short_axes = 0
+  for axis, span in box.spans {
+    invariant short_axes
+      == range_list(0, axis).count(other => is_short(box.spans, cell.spans, other))
+
+    short_axes += Int(not span.covers(cell.spans[axis]))
+  }
+
+  short_axes
 }
 
 // Adds a box that overlaps the current cell to its pieces, or to its cover if it spans the cell.
@@ -78,22 +109,28 @@ fn Division.count(edit self, depth: Int, volume: Int) fails Overflow {
   @totals.by_depth[counted_depth - 1] += volume
 }
 
-fn Division.span(self, piece: Piece, axis: Int) -> Span {
-  @spans[piece.box * @cell.dimensions() + axis]
-}
-
 // Measures the current cell, whose pieces start at `first`. If it has to be cut, it's the turn of
 // axis `start`.
-// allow(may-not-terminate): each cut is strictly inside the cell, and halves an axis's faces.
+// allow(deep-input): each cut halves the faces on its axis.
 fn Division.visit(edit self, first: Int, cover: Cover, start: Int) fails Overflow {
+  proved require @is_at_cell(first, cover), 0 <= start < @cell.spans.size
+
+  claim if succeeds { @is_back_at(old self) }
+  claim terminates
+  decreases (girth(@cell.spans), 0)
+
   if @pieces.size == first or cover.depth >= @depth_limit { return @count_whole_cell(cover) }
 
   if @pieces[first..].all(piece => piece.is_slab()) { return @count_slabs(first, cover) }
 
   // A cut along a slab only pays if it may leave a cell at the depth limit.
   cuts_slabs = cover.depth + (@pieces.size - first) >= @depth_limit
+  proof if @pieces[first..].first_where(piece => not piece.is_slab()) is some(piece) {
+    has_a_face(@boxes.all[piece.box].spans, @cell.spans)
+  }
+
   cut = cuts.at_median(@pieces[first..], @cell, start, (piece, axis) => {
-    if cuts_slabs or not piece.is_slab() { @span(piece, axis) } else { none }
+    if cuts_slabs or not piece.is_slab() { @boxes.span(piece.box, axis) } else { none }
   })
 
   whole = @cell.spans[cut.axis]
@@ -111,16 +148,21 @@ fn Division.count_whole_cell(edit self, cover: Cover) fails Overflow {
 }
 
 fn Division.count_slabs(edit self, first: Int, cover: Cover) fails Overflow {
-  for piece in @pieces[first..] {
-    for axis, side in @cell.spans {
-      span = @span(piece, axis)
-      if not span.covers(side) {
-        @slabs.add(piece.box, axis, Span {
-          from: max(span.from, side.from),
-          to: min(span.to, side.to),
-        })
-      }
+  proved require @is_at_cell(first, cover), cover.depth < @depth_limit
+  proved require every piece in @pieces[first..] { piece.is_slab() }
+
+  claim if succeeds { @is_back_at(old self) }
+
+  spec pieces = @pieces[first..]
+  for at, piece in @pieces[first..] {
+    invariant @slabs.dimensions() == @cell.spans.size
+    invariant every slab in @slabs.added { is_slab_in(slab, @boxes.all, @cell.spans) }
+    invariant every spot in spots_of(@cell.spans) {
+      depth_in(@slabs.added, spot) == depth_by(pieces[..at], Cover {}, @boxes.all, spot)
     }
+
+    prove pieces[..at + 1] == pieces[..at] + [piece]
+    add_slab(edit @slabs, piece.box, @boxes, @cell)
   }
 
   @slabs.measure(@cell, @depth_limit - cover.depth)
@@ -135,22 +177,76 @@ fn Division.count_slabs(edit self, first: Int, cover: Cover) fails Overflow {
   }
 }
 
+// Adds a box that falls short of the cell on just one axis.
+fn add_slab(edit slabs: Slabs, box: Size, boxes: FlatBoxes, cell: Region) {
+  proved require slabs.dimensions() == boxes.dimensions == cell.spans.size
+  proved require is_in_cell(Piece { box, short_axes: 1 }, boxes.all, cell.spans)
+
+  claim slabs.dimensions() == cell.spans.size
+  claim slabs.added.last() is some(slab)
+    and slabs.added == old slabs.added + [slab]
+    and slab.box == box
+    and is_slab_in(slab, boxes.all, cell.spans)
+
+  for axis, side in cell.spans {
+    invariant every other in 0..axis { not is_short(boxes.all[box].spans, cell.spans, other) }
+    invariant identical(slabs, old slabs)
+
+    span = boxes.span(box, axis)
+    if span.covers(side) { continue }
+
+    clipped = Span { from: max(span.from, side.from), to: min(span.to, side.to) }
+    proof clipping(Slab { box, axis, span: clipped }, boxes.all, cell.spans)
+    return slabs.add(box, axis, clipped)
+  }
+}
+
 fn exact(amount: Amount) -> Int fails Overflow { Int.of(amount) else fail Overflow {} }
 
 // Narrows the current cell to `half` on one axis, measures that, and puts the cell back.
 fn Division.visit_half(edit self, first: Int, cover: Cover, axis: Int, half: Span) fails Overflow {
+  proved require @is_at_cell(first, cover), 0 <= axis < @cell.spans.size
+  proved require @cell.spans[axis].covers(half), not half.is_empty(), half != @cell.spans[axis]
+
+  claim if succeeds { @is_back_at(old self) }
+  decreases (girth(@cell.spans.with_item_at(axis, half)), 1)
+
+  spec cell = @cell.spans
+  spec stack = @pieces
   whole = replace(edit @cell.spans[axis], half)
   end = @pieces.size
   var half_cover = cover
+  proof narrowing_cover(stack[first..], cover, @boxes.all, cell, axis, half)
   for at in first..end {
+    invariant stack.is_prefix_of(@pieces)
+    invariant are_in_cell(@pieces[end..], half_cover, @boxes.all, @cell.spans)
+    invariant half_cover.depth + (@pieces.size - end) <= cover.depth + (at - first)
+    invariant every spot in spots_of(@cell.spans) {
+      depth_by(@pieces[end..], half_cover, @boxes.all, spot)
+        == depth_by(stack[first..at], cover, @boxes.all, spot)
+    }
+
     piece = @pieces[at]
-    span = @span(piece, axis)
+    span = @boxes.span(piece.box, axis)
+    prove stack[first..at + 1] == stack[first..at] + [piece]
+    prove is_in_cell(piece, @boxes.all, cell)
+    proof discarding(@boxes.all[piece.box].spans, @cell.spans)
     if not span.overlaps(half) { continue }
 
     short_axes = piece.short_axes - Int(span.covers(half) and not span.covers(whole))
+    proof narrowing(@boxes.all[piece.box].spans, cell, axis, half)
+    proof keeping(@pieces[end..], half_cover, @boxes.all, @cell.spans, Piece {
+      ..piece,
+      short_axes,
+    })
+
+    spec kept = @pieces[end..]
     @keep(Piece { ..piece, short_axes }, edit half_cover)
+    prove @pieces[end..]
+      == if short_axes > 0 { kept + [Piece { ..piece, short_axes }] } else { kept }
   }
 
+  prove stack[first..end] == stack[first..]
   @visit(end, half_cover, (axis + 1) % @cell.dimensions())
   @pieces.truncate(end)
   @cell.spans[axis] = whole

@@ -1,7 +1,7 @@
 // Searches a region for a spot that no box covers. It divides space as measuring does, but stops at
 // the first spot that it finds and works out no volumes, so it can't overflow.
 
-import ./cuts
+import ./cuts { girth }
 import ./region { Region, Span, is_inside }
 
 pub spec fn is_covered(spot: [Int], boxes: [read Region]) -> Bool {
@@ -13,6 +13,7 @@ pub spec fn is_covered(spot: [Int], boxes: [read Region]) -> Bool {
 // allow(deep-input): each cut halves the faces on its axis.
 pub fn search(boxes: [read Region], cell: Region, start: Int = 0) -> List<Int>? {
   proved require every box in boxes { box.spans.size == cell.spans.size }
+  proved require 0 <= start <= cell.spans.size
 
   claim if result is some(spot) { is_inside(spot, cell.spans) and not is_covered(spot, boxes) }
   claim if result is none {
@@ -21,8 +22,9 @@ pub fn search(boxes: [read Region], cell: Region, start: Int = 0) -> List<Int>? 
     }
   }
 
+  claim never panics except ["deep recursion"]
   claim terminates
-  decreases girth(cell)
+  decreases girth(cell.spans)
 
   rest = trim_slabs(boxes, cell)
   if rest.is_empty() { return none }
@@ -48,7 +50,7 @@ fn trim_slabs(boxes: [read Region], cell: Region) -> Region {
 
   claim result.spans.size == cell.spans.size
   claim is_only_trimmed(cell, result, boxes)
-  claim girth(result) <= girth(cell)
+  claim girth(result.spans) <= girth(cell.spans)
 
   var rest = copy cell
   for axis in 0..cell.dimensions() { rest = trim_axis(boxes, rest, axis) }
@@ -75,7 +77,7 @@ fn trim_axis(boxes: [read Region], take cell: Region, axis: Int) -> Region {
 
   claim result.spans.size == (old cell).spans.size
   claim is_only_trimmed(old cell, result, boxes)
-  claim girth(result) <= girth(old cell)
+  claim girth(result.spans) <= girth(old cell.spans)
 
   var slabs = boxes.filter(box => is_slab(box, cell, axis))
   slabs.sort_by(slab => slab.spans[axis].from)
@@ -98,6 +100,3 @@ fn trim_axis(boxes: [read Region], take cell: Region, axis: Int) -> Region {
 fn is_slab(box: Region, cell: Region, axis: Int) -> Bool {
   cell.dimensions().all_below(other => other == axis or box.spans[other].covers(cell.spans[other]))
 }
-
-// The sum of a cell's sides, which each cut makes smaller.
-spec fn girth(cell: Region) -> Int { cell.spans.sum(side => side.to - side.from) }

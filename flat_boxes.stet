@@ -1,0 +1,50 @@
+// Keeps the spans of every box in one list, one box after another.
+
+import ./region { Region, Span }
+
+pub type FlatBoxes {
+  spans: List<Span>,
+  pub readonly dimensions: Int,
+  pub readonly all: ProofOnly<List<Region>>,
+}
+  claim every box in @all { box.spans.size == @dimensions }
+  claim is_flattened(@spans, @all, @dimensions)
+
+pub fn FlatBoxes.new(boxes: [read Region], dimensions: Int) -> FlatBoxes {
+  proved require every box in boxes { box.spans.size == dimensions }
+
+  claim result.all == boxes and result.dimensions == dimensions
+
+  proof flattening(boxes, dimensions)
+  FlatBoxes { spans: boxes.flat_map(box => box.spans), dimensions, all: proof_only(boxes) }
+}
+
+pub fn FlatBoxes.span(self, box: Int, axis: Int) -> Span {
+  claim if 0 <= box < @all.size and 0 <= axis < @dimensions { result == @all[box].spans[axis] }
+
+  proof unfold is_flattened(@spans, @all, @dimensions)
+  @spans[box * @dimensions + axis]
+}
+
+spec fn is_flattened(spans: [Span], boxes: [Region], dimensions: Int) -> Bool {
+  opaque
+
+  spans.size == boxes.size * dimensions and every index, box in boxes {
+    every axis, span in box.spans { spans.get(index * dimensions + axis) == span }
+  }
+}
+
+proof fn flattening(boxes: [Region], dimensions: Int) {
+  require every box in boxes { box.spans.size == dimensions }
+
+  claim is_flattened(boxes.flat_map(box => box.spans), boxes, dimensions)
+
+  unfold is_flattened(boxes.flat_map(box => box.spans), boxes, dimensions)
+  if boxes.last() is some(last) {
+    rest = boxes[..boxes.size - 1]
+    flattening(rest, dimensions)
+    unfold is_flattened(rest.flat_map(box => box.spans), rest, dimensions)
+    prove boxes == rest + [last]
+    prove boxes.flat_map(box => box.spans) == rest.flat_map(box => box.spans) + last.spans
+  }
+}
