@@ -4,11 +4,14 @@
 part proofs/division
 
 import ./cuts { girth }
-import ./exact { depth_at }
+import ./exact { depth_at, exact_share, exact_union, is_alone_at }
 import ./flat_boxes { FlatBoxes }
 import ./region { Overflow, Region, Span, exact_volume, is_inside }
-import ./slabs { Amount, Slab, Slabs, depth_in }
-import ./spots { is_part_of, lists_every_spot, spots_of }
+import ./slabs {
+  Amount, Patch, Slab, Slabs, are_shares_of, are_volumes_of, boxes_in, counted_depth, depth_in,
+  saturated, slab_layer, slab_share, volume_of_box,
+}
+import ./spots { cut_adds_up, lists_every_spot, spots_of }
 
 // A box that covers a part of the current cell, and the number of axes on which it falls short of
 // spanning that cell.
@@ -28,6 +31,13 @@ pub data Totals {
   sole: List<Int>,
 }
 
+pub spec fn Totals.layer(self, depth: Int) -> Int { @by_depth.get(depth - 1) else 0 }
+
+// The volume that's counted under a depth, if all that's deeper than `limit` is counted under that.
+pub spec fn limited_layer(boxes: [Region], cell: [Span], limit: Int, depth: Int) -> Int {
+  spots_of(cell).count(spot => min(depth_at(spot, boxes), limit) == depth)
+}
+
 type Division {
   boxes: FlatBoxes,
   depth_limit: Int,
@@ -43,6 +53,19 @@ type Division {
 pub fn measure(boxes: [read Region], within: Region, depth_limit: Int) -> Totals fails Overflow {
   require depth_limit > 0
   proved require every box in boxes { box.spans.size == within.spans.size }
+
+  claim fails == (exact_union(boxes, within.spans) > Int.max_value())
+  claim if succeeds { result.union == exact_union(boxes, within.spans) }
+  claim if succeeds {
+    result.by_depth.last() != 0 and every depth: Int {
+      depth < 1 or result.layer(depth) == limited_layer(boxes, within.spans, depth_limit, depth)
+    }
+  }
+
+  claim if succeeds { result.sole.size == boxes.size }
+  claim if succeeds and depth_limit > 1 {
+    every box, share in result.sole { share == exact_share(boxes, within.spans, box) }
+  }
 
   claim terminates
 
@@ -102,11 +125,23 @@ fn Division.keep(edit self, piece: Piece, edit cover: Cover) {
 
 // Counts some volume that `depth` boxes cover. No other total can be more than the union, so only
 // that needs a check, as long as it's added to first.
-fn Division.count(edit self, depth: Int, volume: Int) fails Overflow {
-  @totals.union = @totals.union.checked_add(volume) else fail Overflow {}
-  counted_depth = min(depth, @depth_limit)
-  @totals.by_depth.grow_to(counted_depth, 0)
-  @totals.by_depth[counted_depth - 1] += volume
+fn Totals.count(edit self, depth: Int, volume: Int) fails Overflow {
+  proved require @has_sound_layers(), 0 < depth <= 1 << 48, volume > 0
+
+  claim fails == (old @union + volume > Int.max_value())
+  claim if succeeds {
+    @has_sound_layers() and @union == old @union + volume and @sole == old @sole
+  }
+
+  claim if succeeds {
+    every other: Int {
+      @layer(other) == (old self).layer(other) + if other == depth { volume } else { 0 }
+    }
+  }
+
+  @union = @union.checked_add(volume) else fail Overflow {}
+  @by_depth.grow_to(depth, 0)
+  @by_depth[depth - 1] += volume
 }
 
 // Measures the current cell, whose pieces start at `first`. If it has to be cut, it's the turn of
@@ -115,7 +150,8 @@ fn Division.count(edit self, depth: Int, volume: Int) fails Overflow {
 fn Division.visit(edit self, first: Int, cover: Cover, start: Int) fails Overflow {
   proved require @is_at_cell(first, cover), 0 <= start < @cell.spans.size
 
-  claim if succeeds { @is_back_at(old self) }
+  claim fails == (old self).overflows_with(old @cell.spans)
+  claim if succeeds { @has_counted(@cell.spans, old self) }
   claim terminates
   decreases (girth(@cell.spans), 0)
 
@@ -134,16 +170,29 @@ fn Division.visit(edit self, first: Int, cover: Cover, start: Int) fails Overflo
   })
 
   whole = @cell.spans[cut.axis]
-  @visit_half(first, cover, cut.axis, Span { from: whole.from, to: cut.at })
-  @visit_half(first, cover, cut.axis, Span { from: cut.at, to: whole.to })
+  lower = Span { from: whole.from, to: cut.at }
+  upper = Span { from: cut.at, to: whole.to }
+  proof halves_add_up(@boxes.all, @cell.spans, @depth_limit, cut.axis, lower, upper)
+  @visit_half(first, cover, cut.axis, lower)
+  @visit_half(first, cover, cut.axis, upper)
 }
 
 fn Division.count_whole_cell(edit self, cover: Cover) fails Overflow {
+  proved require @is_sound(),
+    cover.depth <= 1 << 48,
+    are_in_cell([], cover, @boxes.all, @cell.spans)
+  proved require is_even(cover, @boxes.all, @cell.spans, @depth_limit)
+
+  claim fails == (old self).overflows_with(old @cell.spans)
+  claim if succeeds { @has_counted(@cell.spans, old self) }
+
+  proof even_cell(cover, @boxes.all, @cell.spans, @depth_limit)
+
   // An uncovered cell is in no total, so it may be of any size.
   if cover.depth == 0 { return }
 
   volume = @cell.volume()
-  @count(cover.depth, volume)
+  @totals.count(min(cover.depth, @depth_limit), volume)
   if cover.depth == 1 { @totals.sole[cover.last_box] += volume }
 }
 
@@ -151,7 +200,8 @@ fn Division.count_slabs(edit self, first: Int, cover: Cover) fails Overflow {
   proved require @is_at_cell(first, cover), cover.depth < @depth_limit
   proved require every piece in @pieces[first..] { piece.is_slab() }
 
-  claim if succeeds { @is_back_at(old self) }
+  claim fails == (old self).overflows_with(old @cell.spans)
+  claim if succeeds { @has_counted(@cell.spans, old self) }
 
   spec pieces = @pieces[first..]
   for at, piece in @pieces[first..] {
@@ -165,15 +215,104 @@ fn Division.count_slabs(edit self, first: Int, cover: Cover) fails Overflow {
     add_slab(edit @slabs, piece.box, @boxes, @cell)
   }
 
-  @slabs.measure(@cell, @depth_limit - cover.depth)
-  for extra in 0..@slabs.volumes.size {
-    volume = @slabs.volumes[extra]
-    if volume > 0 and cover.depth + extra > 0 { @count(cover.depth + extra, exact(volume)) }
+  prove pieces[..pieces.size] == pieces
+  spec cell = SlabCell {
+    boxes: @boxes.all,
+    spans: @cell.spans,
+    cover,
+    slabs: @slabs.added,
+    limit: @depth_limit,
   }
 
-  if cover.depth == 1 { @totals.sole[cover.last_box] += exact(@slabs.volumes[0]) }
+  prove cell.is_valid()
+  @slabs.measure(@cell, @depth_limit - cover.depth)
+  @totals.count_layers(@slabs.volumes, cover, @depth_limit, proof_only(cell))
+  @totals.count_shares(@slabs.volumes[0], @slabs.patches, cover, proof_only(cell))
+}
+
+// Item i of `volumes` is what i slabs cover, on top of the cell's own cover.
+fn Totals.count_layers(
+  edit self,
+  volumes: [Amount],
+  cover: Cover,
+  depth_limit: Int,
+  cell: ProofOnly<SlabCell>,
+) fails Overflow {
+  proved require cell.is_valid(),
+    cover == cell.cover,
+    depth_limit == cell.limit,
+    @has_sound_layers()
+  proved require are_volumes_of(volumes, cell.slabs, cell.spans, depth_limit - cover.depth)
+
+  claim fails == (old @union + exact_union(cell.boxes, cell.spans) > Int.max_value())
+  claim if succeeds {
+    @has_sound_layers()
+      and @sole == old @sole
+      and @has_layers_added(old self, cell.boxes, cell.spans, depth_limit)
+  }
+
+  proof no_layers_yet(cell)
+  for extra, volume in volumes {
+    invariant @has_sound_layers() and @sole == old @sole
+    invariant @union == old @union + cell.union_below(extra)
+    invariant every depth: Int {
+      depth < 1 or @layer(depth) == (old self).layer(depth) + cell.layer_below(extra, depth)
+    }
+
+    proof one_more_layer(cell, extra)
+    depth = cover.depth + extra
+    if volume > 0 and depth > 0 { @count(min(depth, depth_limit), exact(volume)) }
+  }
+
+  proof all_layers(cell, volumes.size)
+}
+
+// `bare` is the volume that no slab covers. The cell has to be in the union already.
+fn Totals.count_shares(
+  edit self,
+  bare: Amount,
+  patches: [Patch],
+  cover: Cover,
+  cell: ProofOnly<SlabCell>,
+) {
+  proved require cell.is_valid(), cover == cell.cover, @sole.size == cell.boxes.size
+  proved require bare == saturated(slab_layer(cell.slabs, cell.spans, cell.limit - cover.depth, 0))
+  proved require are_shares_of(patches, cell.slabs, cell.spans)
+  proved require every share in @sole { 0 <= share <= @union - exact_union(cell.boxes, cell.spans) }
+
+  claim @union == old @union and @by_depth == old @by_depth and @sole.size == cell.boxes.size
+  claim every box, share in @sole {
+    share == (old @sole)[box] + exact_share(cell.boxes, cell.spans, box) and 0 <= share <= @union
+  }
+
+  prove every box in 0..@sole.size {
+    exact_share(cell.boxes, cell.spans, box)
+        == if cover.depth == 0 {
+          volume_of_box(patches, box)
+        } else if cover.depth == 1 and box == cover.last_box {
+          Int(bare)
+        } else {
+          0
+        }
+      and exact_share(cell.boxes, cell.spans, box) <= exact_union(cell.boxes, cell.spans)
+  } by {
+    shares_among_slabs(cell, box)
+  }
+
+  if cover.depth == 1 { @sole[cover.last_box] += Int(bare) }
   if cover.depth == 0 {
-    for patch in @slabs.patches { @totals.sole[patch.box] += exact(patch.volume) }
+    for at, patch in patches {
+      invariant @sole.size == cell.boxes.size
+      invariant every box, share in @sole {
+        share == (old @sole)[box] + volume_of_box(patches[..at], box)
+      }
+
+      prove patches[..at + 1] == patches[..at] + [patch]
+      prove patches == patches[..at + 1] + patches[at + 1..]
+      prove volume_of_box(patches, patch.box)
+        == volume_of_box(patches[..at + 1], patch.box) + volume_of_box(patches[at + 1..], patch.box)
+      @sole[patch.box] += Int(patch.volume)
+    }
   }
 }
 
@@ -208,7 +347,8 @@ fn Division.visit_half(edit self, first: Int, cover: Cover, axis: Int, half: Spa
   proved require @is_at_cell(first, cover), 0 <= axis < @cell.spans.size
   proved require @cell.spans[axis].covers(half), not half.is_empty(), half != @cell.spans[axis]
 
-  claim if succeeds { @is_back_at(old self) }
+  claim fails == (old self).overflows_with((old @cell.spans).with_item_at(axis, half))
+  claim if succeeds { @has_counted(@cell.spans.with_item_at(axis, half), old self) }
   decreases (girth(@cell.spans.with_item_at(axis, half)), 1)
 
   spec cell = @cell.spans

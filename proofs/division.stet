@@ -36,12 +36,25 @@ spec fn depth_by(pieces: [Piece], cover: Cover, boxes: [Region], spot: [Int]) ->
     + pieces.count(piece => piece.box < boxes.size and is_inside(spot, boxes[piece.box].spans))
 }
 
-// The pieces from `first` on and the cover account for every box that covers any of the cell.
-spec fn Division.is_at_cell(self, first: Int, cover: Cover) -> Bool {
+// No layer is more than the union, and the deepest has some volume.
+spec fn Totals.has_sound_layers(self) -> Bool {
+  @union >= 0 and @by_depth.last() != 0 and every volume in @by_depth { 0 <= volume <= @union }
+}
+
+// What holds between one cell and the next.
+spec fn Division.is_sound(self) -> Bool {
   @depth_limit > 0
     and @boxes.dimensions == @cell.spans.size
     and @slabs.dimensions() == @cell.spans.size
     and @slabs.added.is_empty()
+    and @totals.has_sound_layers()
+    and @totals.sole.size == @boxes.all.size
+    and every share in @totals.sole { 0 <= share <= @totals.union }
+}
+
+// The pieces from `first` on and the cover account for every box that covers any of the cell.
+spec fn Division.is_at_cell(self, first: Int, cover: Cover) -> Bool {
+  @is_sound()
     and 0 <= first <= @pieces.size
     and cover.depth + (@pieces.size - first) <= @boxes.all.size <= 1 << 48
     and are_in_cell(@pieces[first..], cover, @boxes.all, @cell.spans)
@@ -50,14 +63,34 @@ spec fn Division.is_at_cell(self, first: Int, cover: Cover) -> Bool {
     }
 }
 
-// Only the totals and the slabs' spare lists have changed.
-spec fn Division.is_back_at(self, start: Division) -> Bool {
+spec fn Division.overflows_with(self, cell: [Span]) -> Bool {
+  @totals.union + exact_union(@boxes.all, cell) > Int.max_value()
+}
+
+// Since `start`, a cell has been added to the totals, and everything else has been put back.
+spec fn Division.has_counted(self, cell: [Span], start: Division) -> Bool {
   identical(@boxes, start.boxes)
     and @depth_limit == start.depth_limit
     and @cell == start.cell
     and @pieces == start.pieces
-    and @slabs.dimensions() == start.slabs.dimensions()
-    and @slabs.added.is_empty()
+    and @is_sound()
+    and @totals.has_layers_added(start.totals, @boxes.all, cell, @depth_limit)
+    and @totals.sole.size == start.totals.sole.size
+    and (@depth_limit == 1 or every box, share in @totals.sole {
+      share == start.totals.sole[box] + exact_share(@boxes.all, cell, box)
+    })
+}
+
+spec fn Totals.has_layers_added(
+  self,
+  start: Totals,
+  boxes: [Region],
+  cell: [Span],
+  limit: Int,
+) -> Bool {
+  @union == start.union + exact_union(boxes, cell) and every depth: Int {
+    depth < 1 or @layer(depth) == start.layer(depth) + limited_layer(boxes, cell, limit, depth)
+  }
 }
 
 proof fn discarding(box: [Span], cell: [Span]) {
@@ -174,5 +207,217 @@ proof fn clipping(slab: Slab, boxes: [Region], cell: [Span]) {
   )
   prove every axis in 0..cell.size { axis == slab.axis or not is_short(box, cell, axis) } by {
     prove range_list(0, cell.size)[axis] == axis
+  }
+}
+
+// What each kind of cell adds to the totals.
+
+proof fn halves_add_up(
+  boxes: [Region],
+  cell: [Span],
+  limit: Int,
+  axis: Int,
+  lower: Span,
+  upper: Span,
+) {
+  require 0 <= axis < cell.size
+  require lower.from == cell[axis].from, lower.to == upper.from, upper.to == cell[axis].to
+
+  spec low = cell.with_item_at(axis, lower)
+  spec high = cell.with_item_at(axis, upper)
+  claim exact_union(boxes, cell) == exact_union(boxes, low) + exact_union(boxes, high) by {
+    cut_adds_up(cell, axis, lower, upper, spot => depth_at(spot, boxes) > 0)
+  }
+
+  claim every depth: Int {
+    limited_layer(boxes, cell, limit, depth)
+      == limited_layer(boxes, low, limit, depth) + limited_layer(boxes, high, limit, depth)
+  } by {
+    cut_adds_up(cell, axis, lower, upper, spot => min(depth_at(spot, boxes), limit) == depth)
+  }
+
+  claim every box in 0..boxes.size {
+    exact_share(boxes, cell, box) == exact_share(boxes, low, box) + exact_share(boxes, high, box)
+  } by {
+    cut_adds_up(cell, axis, lower, upper, spot => is_alone_at(spot, boxes, box))
+  }
+}
+
+// Up to the limit, the whole cell is as deep as its cover.
+spec fn is_even(cover: Cover, boxes: [Region], cell: [Span], limit: Int) -> Bool {
+  every spot in spots_of(cell) { min(depth_at(spot, boxes), limit) == min(cover.depth, limit) }
+}
+
+proof fn even_cell(cover: Cover, boxes: [Region], cell: [Span], limit: Int) {
+  require limit > 0, are_in_cell([], cover, boxes, cell), is_even(cover, boxes, cell, limit)
+
+  spec volume = exact_volume(cell)
+  claim cover.depth == 0 or volume > 0
+  claim exact_union(boxes, cell) == if cover.depth > 0 { volume } else { 0 }
+  claim every depth: Int {
+    limited_layer(boxes, cell, limit, depth)
+      == if depth == min(cover.depth, limit) { volume } else { 0 }
+  }
+
+  claim every box in 0..boxes.size {
+    limit == 1
+      or exact_share(boxes, cell, box)
+        == if cover.depth == 1 and box == cover.last_box { volume } else { 0 }
+  } by {
+    alone_under_cover(cover, boxes, cell, box)
+  }
+}
+
+// Wherever one box covers a spot under a cover, it's the cover's box.
+proof fn alone_under_cover(cover: Cover, boxes: [Region], cell: [Span], box: Int) {
+  require are_in_cell([], cover, boxes, cell)
+
+  claim every spot in spots_of(cell) {
+    cover.depth == 0
+      or is_alone_at(spot, boxes, box) == (depth_at(spot, boxes) == 1 and box == cover.last_box)
+  } by {
+    if cover.depth > 0 {
+      factoring_out(boxes[cover.last_box].spans, cell)
+      only_one_is_alone(spot, boxes, cover.last_box, box)
+    }
+  }
+}
+
+proof fn only_one_is_alone(spot: [Int], boxes: [Region], there: Int, box: Int) {
+  require 0 <= there < boxes.size, is_inside(spot, boxes[there].spans)
+
+  claim is_alone_at(spot, boxes, box) == (depth_at(spot, boxes) == 1 and box == there)
+
+  prove depth_at(spot, boxes.without(there)) == depth_at(spot, boxes) - 1
+
+  if 0 <= box < boxes.size and box != there {
+    prove boxes.without(there)[if box < there { box } else { box - 1 }] == boxes[box]
+  }
+}
+
+// A cell whose pieces are all slabs.
+spec data SlabCell {
+  boxes: List<Region>,
+  spans: List<Span>,
+  cover: Cover,
+  slabs: List<Slab>,
+  limit: Int,
+}
+
+spec fn SlabCell.is_valid(self) -> Bool {
+  @cover.depth < @limit
+    and @boxes.size <= 1 << 48
+    and @cover.depth <= @boxes.size
+    and are_in_cell([], @cover, @boxes, @spans)
+    and (every slab in @slabs { is_slab_in(slab, @boxes, @spans) })
+    and every spot in spots_of(@spans) {
+      depth_at(spot, @boxes) == @cover.depth + depth_in(@slabs, spot)
+    }
+}
+
+// How many slabs a spot is counted under.
+spec fn SlabCell.extra_at(self, spot: [Int]) -> Int {
+  counted_depth(@slabs, spot, @limit - @cover.depth)
+}
+
+spec fn SlabCell.union_below(self, extra: Int) -> Int {
+  opaque
+
+  spots_of(@spans).count(spot => @extra_at(spot) < extra and depth_at(spot, @boxes) > 0)
+}
+
+spec fn SlabCell.layer_below(self, extra: Int, depth: Int) -> Int {
+  opaque
+
+  spots_of(@spans)
+    .count(spot => @extra_at(spot) < extra and min(depth_at(spot, @boxes), @limit) == depth)
+}
+
+proof fn no_layers_yet(cell: SlabCell) {
+  require cell.is_valid()
+
+  claim cell.union_below(0) == 0 by { unfold cell.union_below(0) }
+  claim every depth: Int { cell.layer_below(0, depth) == 0 } by {
+    unfold cell.layer_below(0, depth)
+  }
+}
+
+proof fn one_more_layer(cell: SlabCell, extra: Int) {
+  require cell.is_valid(), extra >= 0
+
+  spec volume = slab_layer(cell.slabs, cell.spans, cell.limit - cell.cover.depth, extra)
+  spec counted = min(cell.cover.depth + extra, cell.limit)
+  claim cell.union_below(extra + 1)
+    == cell.union_below(extra) + if counted > 0 { volume } else { 0 }
+  claim cell.union_below(extra + 1) <= exact_union(cell.boxes, cell.spans)
+  claim every depth: Int {
+    cell.layer_below(extra + 1, depth)
+      == cell.layer_below(extra, depth) + if depth == counted { volume } else { 0 }
+  } by {
+    unfold cell.layer_below(extra + 1, depth)
+    unfold cell.layer_below(extra, depth)
+    cases depth == counted
+  }
+
+  claim volume == 0 or counted <= cell.boxes.size
+
+  unfold cell.union_below(extra + 1)
+  unfold cell.union_below(extra)
+  prove every spot in spots_of(cell.spans) {
+    cell.extra_at(spot) != extra or min(depth_at(spot, cell.boxes), cell.limit) == counted
+  }
+}
+
+proof fn all_layers(cell: SlabCell, count: Int) {
+  require every spot in spots_of(cell.spans) { cell.extra_at(spot) < count }
+
+  claim cell.union_below(count) == exact_union(cell.boxes, cell.spans) by {
+    unfold cell.union_below(count)
+  }
+
+  claim every depth: Int {
+    cell.layer_below(count, depth) == limited_layer(cell.boxes, cell.spans, cell.limit, depth)
+  } by {
+    unfold cell.layer_below(count, depth)
+  }
+}
+
+proof fn shares_among_slabs(cell: SlabCell, box: Int) {
+  require cell.is_valid()
+
+  spec share = exact_share(cell.boxes, cell.spans, box)
+  claim share <= exact_union(cell.boxes, cell.spans)
+  claim share
+    == if cell.cover.depth == 0 {
+      slab_share(cell.slabs, cell.spans, box)
+    } else if cell.cover.depth == 1 and box == cell.cover.last_box {
+      slab_layer(cell.slabs, cell.spans, cell.limit - 1, 0)
+    } else {
+      0
+    }
+
+  if cell.cover.depth == 0 {
+    prove every spot in spots_of(cell.spans) {
+      is_alone_at(spot, cell.boxes, box)
+        == (depth_in(cell.slabs, spot) == 1 and boxes_in(cell.slabs, spot) == box)
+    } by {
+      only_slab(cell.slabs, spot)
+      if cell.slabs.first_where(slab => slab.has(spot)) is some(slab) {
+        only_one_is_alone(spot, cell.boxes, slab.box, box)
+      }
+    }
+  } else {
+    alone_under_cover(cell.cover, cell.boxes, cell.spans, box)
+    prove every spot in spots_of(cell.spans) {
+      is_alone_at(spot, cell.boxes, box)
+        == (cell.cover.depth == 1 and box == cell.cover.last_box and cell.extra_at(spot) == 0)
+    }
+  }
+}
+
+proof fn only_slab(slabs: [Slab], spot: [Int]) {
+  claim if depth_in(slabs, spot) == 0 { boxes_in(slabs, spot) == 0 }
+  claim if depth_in(slabs, spot) == 1 {
+    every slab in slabs { not slab.has(spot) or boxes_in(slabs, spot) == slab.box }
   }
 }
