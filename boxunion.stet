@@ -7,8 +7,13 @@
 pub module
 
 import ./division
+import ./exact {
+  all_of_space, depth_at, exact_layer, exact_share, exact_union, has_no_room_to_spare, is_around,
+  measure_alike, nothing_is_left_out, union_leaves_the_rest,
+}
 import ./gaps
 import ./region { exact_volume, is_inside }
+import ./spots { lists_every_spot, spots_of }
 
 pub type Span = region.Span
 pub type Region = region.Region
@@ -69,23 +74,32 @@ pub fn Report.uncovered_volume(self) -> Int fails Overflow {
 // Works out everything. If you only need a part of it, the functions below can be much faster.
 pub fn measure(boxes: [LabeledBox], within: Region? = none) -> Report
     fails MixedDimensions | Overflow {
+  claim (fails MixedDimensions) == are_mixed(boxes, within)
+  claim (fails Overflow)
+    == (not are_mixed(boxes, within) and union_of(boxes, within) > Int.max_value())
+  claim if succeeds { result.union == union_of(boxes, within) }
+  claim if succeeds { are_layers_of(result.layers, boxes, within) }
+  claim if succeeds { are_shares_of(result.shares, boxes, within) }
   claim if succeeds { is_right_about_gaps(result.gap, boxes, result.within) }
   claim if succeeds and within is some(given) { result.within == given }
+  claim if succeeds and within is none { is_smallest_around(result.within, boxes) }
+  claim if succeeds { result.union == union_of(boxes, result.within) }
+  claim if succeeds {
+    result.is_covered() == (result.union == exact_volume(result.within.spans))
+  }
+
+  claim never panics except ["deep recursion"]
+  claim terminates
 
   space = region_to_measure(boxes, within)
   totals = division.measure(bounds_of(boxes), space, depth_limit: Int.max_value())
   gap = find_gap(boxes, space)
-  if (gap is none) != (space.wide_volume() == i128(totals.union)) {
-    panic("a region has no gap just when the union fills it")
-  }
+  proof gap_is_what_is_left(gap, boxes, space)
 
   Report {
     within: space,
     union: totals.union,
-    layers: List.filled_by(totals.by_depth.size, at => Layer {
-      depth: at + 1,
-      volume: totals.by_depth[at],
-    }),
+    layers: number_layers(totals.by_depth),
     shares: label_shares(boxes, totals.sole),
     gap,
   }
@@ -94,12 +108,26 @@ pub fn measure(boxes: [LabeledBox], within: Region? = none) -> Report
 // Returns the volume that at least one box covers.
 pub fn union_volume(boxes: [LabeledBox], within: Region? = none) -> Int
     fails MixedDimensions | Overflow {
+  claim (fails MixedDimensions) == are_mixed(boxes, within)
+  claim (fails Overflow)
+    == (not are_mixed(boxes, within) and union_of(boxes, within) > Int.max_value())
+  claim if succeeds { result == union_of(boxes, within) }
+  claim never panics except ["deep recursion"]
+  claim terminates
+
   division.measure(bounds_of(boxes), region_to_measure(boxes, within), depth_limit: 1).union
 }
 
 // Returns what each box covers alone, in the order of the boxes. It fails if the union overflows.
 pub fn sole_shares(boxes: [LabeledBox], within: Region? = none) -> List<Share>
     fails MixedDimensions | Overflow {
+  claim (fails MixedDimensions) == are_mixed(boxes, within)
+  claim (fails Overflow)
+    == (not are_mixed(boxes, within) and union_of(boxes, within) > Int.max_value())
+  claim if succeeds { are_shares_of(result, boxes, within) }
+  claim never panics except ["deep recursion"]
+  claim terminates
+
   totals = division.measure(bounds_of(boxes), region_to_measure(boxes, within), depth_limit: 2)
   label_shares(boxes, totals.sole)
 }
@@ -109,9 +137,51 @@ pub fn sole_shares(boxes: [LabeledBox], within: Region? = none) -> List<Share>
 pub fn find_gap(boxes: [LabeledBox], within: Region) -> List<Int>? fails MixedDimensions {
   claim fails == boxes.any(box => box.bounds.spans.size != within.spans.size)
   claim if succeeds { is_right_about_gaps(result, boxes, within) }
+  claim never panics except ["deep recursion"]
+  claim terminates
 
   check_dimensions(boxes, within.dimensions())
   gaps.search(bounds_of(boxes), within)
+}
+
+// The claims above are written in terms of these definitions, and those in exact.stet.
+
+pub spec fn regions_of(boxes: [LabeledBox]) -> [Region] { boxes.map(box => box.bounds) }
+
+// With no region given, the volumes are those in all of space.
+pub spec fn scope_of(boxes: [LabeledBox], within: Region?) -> [Span] {
+  if within is some(given) { return given.spans }
+  all_of_space(boxes.first()?.bounds.spans.size else 1)
+}
+
+pub spec fn are_mixed(boxes: [LabeledBox], within: Region?) -> Bool {
+  any box in boxes { box.bounds.spans.size != scope_of(boxes, within).size }
+}
+
+pub spec fn union_of(boxes: [LabeledBox], within: Region?) -> Int {
+  exact_union(regions_of(boxes), scope_of(boxes, within))
+}
+
+// The layers run from depth 1 to the deepest that has any volume.
+pub spec fn are_layers_of(layers: [Layer], boxes: [LabeledBox], within: Region?) -> Bool {
+  layers.last()?.volume != 0
+    and (every at, layer in layers { layer.depth == at + 1 })
+    and every depth: Int {
+      depth < 1
+        or exact_layer(regions_of(boxes), scope_of(boxes, within), depth)
+          == (layers.get(depth - 1)?.volume else 0)
+    }
+}
+
+pub spec fn are_shares_of(shares: [Share], boxes: [LabeledBox], within: Region?) -> Bool {
+  shares.size == boxes.size and every index, share in shares {
+    share.label == boxes[index].label
+      and share.volume == exact_share(regions_of(boxes), scope_of(boxes, within), index)
+  }
+}
+
+pub spec fn is_smallest_around(space: Region, boxes: [LabeledBox]) -> Bool {
+  is_around(space.spans, regions_of(boxes)) and has_no_room_to_spare(space.spans, regions_of(boxes))
 }
 
 // A spot that's given is in the region and in no box. If none is given, there's no such spot.
@@ -127,17 +197,63 @@ pub spec fn is_right_about_gaps(gap: List<Int>?, boxes: [LabeledBox], within: Re
   }
 }
 
-fn bounds_of(boxes: [LabeledBox]) -> List<read Region> { boxes.map(box => box.bounds) }
+proof fn gap_is_what_is_left(gap: List<Int>?, boxes: [LabeledBox], within: Region) {
+  require is_right_about_gaps(gap, boxes, within)
+
+  claim (gap is none) == (union_of(boxes, within) == exact_volume(within.spans))
+
+  regions = regions_of(boxes)
+  union_leaves_the_rest(regions, within.spans)
+  if gap is some(spot) {
+    lists_every_spot(within.spans, spot)
+    prove depth_at(spot, regions) == 0
+  } else {
+    prove every spot in spots_of(within.spans) { depth_at(spot, regions) > 0 }
+  }
+}
+
+fn bounds_of(boxes: [LabeledBox]) -> List<read Region> {
+  claim result == regions_of(boxes)
+
+  boxes.map(box => box.bounds)
+}
+
+fn number_layers(volumes: [Int]) -> List<Layer> {
+  claim never panics
+
+  List.filled_by(volumes.size, at => Layer { depth: at + 1, volume: volumes[at] })
+}
 
 fn label_shares(boxes: [LabeledBox], volumes: [Int]) -> List<Share> {
+  proved require volumes.size == boxes.size
+
+  claim never panics
+
   List.filled_by(boxes.size, at => Share { label: boxes[at].label, volume: volumes[at] })
 }
 
 // Also checks that every box has that region's dimensions.
 fn region_to_measure(boxes: [LabeledBox], within: Region?) -> Region fails MixedDimensions {
+  claim fails == are_mixed(boxes, within)
+  claim if succeeds {
+    every box in boxes { box.bounds.spans.size == result.spans.size }
+  }
+
+  claim if succeeds {
+    if within is some(given) { result == given } else { is_smallest_around(result, boxes) }
+  }
+
+  claim if succeeds {
+    measure_alike(regions_of(boxes), result.spans, scope_of(boxes, within))
+  }
+
   expected = within?.dimensions() else boxes.first()?.bounds.dimensions() else 1
   check_dimensions(boxes, expected)
-  within else bounding_region(boxes, expected)
+  if within is some(given) { return given }
+
+  around = bounding_region(boxes, expected)
+  proof nothing_is_left_out(regions_of(boxes), around.spans)
+  around
 }
 
 fn check_dimensions(boxes: [LabeledBox], expected: Int) fails MixedDimensions {
@@ -150,18 +266,43 @@ fn check_dimensions(boxes: [LabeledBox], expected: Int) fails MixedDimensions {
 // A flat box covers nothing, so it doesn't stretch the region. If no box has any volume, the region
 // has none either.
 fn bounding_region(boxes: [LabeledBox], dimensions: Int) -> Region {
-  solid = boxes.filter(box => not box.bounds.is_empty())
+  proved require 0 < dimensions <= 1 << 48,
+    every box in boxes { box.bounds.spans.size == dimensions }
+
+  claim result.spans.size == dimensions and is_smallest_around(result, boxes)
+
+  solid = bounds_of(boxes).filter(box => not box.is_empty())
+  prove solid == regions_of(boxes).filter(box => exact_volume(box.spans) > 0)
   if solid.is_empty() {
     return Region { spans: List.filled(dimensions, Span { from: 0, to: 0 }) }
   }
 
-  var around = copy solid[0].bounds
-  for box in solid {
-    for axis, span in box.bounds.spans {
+  var around = copy solid[0]
+  for at, box in solid {
+    invariant around.spans.size == dimensions
+    invariant every axis, side in around.spans { is_tight(side, solid[..max(at, 1)], axis) }
+
+    spec before = around.spans
+    for axis, span in box.spans {
+      invariant around.spans.size == dimensions
+      invariant every other, side in around.spans {
+        if other < axis { is_tight(side, solid[..at + 1], other) } else { side == before[other] }
+      }
+
       side = around.spans[axis]
       around.spans[axis] = Span { from: min(side.from, span.from), to: max(side.to, span.to) }
     }
   }
 
+  prove solid[..solid.size] == solid
   around
+}
+
+// On one axis, the side reaches as far as the boxes do, and no further.
+spec fn is_tight(side: Span, boxes: [Region], axis: Int) -> Bool {
+  (every box in boxes {
+    box.spans.get(axis) is some(span) and side.from <= span.from and span.to <= side.to
+  })
+    and (any box in boxes { box.spans.get(axis)?.from == side.from })
+    and any box in boxes { box.spans.get(axis)?.to == side.to }
 }

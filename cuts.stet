@@ -51,10 +51,10 @@ pub fn at_median<T>(boxes: [T], cell: Region, start: Int, span_of: fn(T, Int) ->
     return Cut { axis, at: faces[middle] }
   }
 
-  prove false
   panic("a box that overlaps a cell without spanning it has a face inside it")
 }
 
+// The turn on which `at_median` looks at an axis.
 spec fn turn_of(axis: Int, start: Int, dimensions: Int) -> Int {
   if axis >= start { axis - start } else { axis - start + dimensions }
 }

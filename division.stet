@@ -4,7 +4,7 @@
 part proofs/division
 
 import ./cuts { girth }
-import ./exact { depth_at, exact_share, exact_union, is_alone_at }
+import ./exact { depth_at, exact_layer, exact_share, exact_union, is_alone_at }
 import ./flat_boxes { FlatBoxes }
 import ./region { Overflow, Region, Span, exact_volume, is_inside }
 import ./slabs {
@@ -33,11 +33,6 @@ pub data Totals {
 
 pub spec fn Totals.layer(self, depth: Int) -> Int { @by_depth.get(depth - 1) else 0 }
 
-// The volume that's counted under a depth, if all that's deeper than `limit` is counted under that.
-pub spec fn limited_layer(boxes: [Region], cell: [Span], limit: Int, depth: Int) -> Int {
-  spots_of(cell).count(spot => min(depth_at(spot, boxes), limit) == depth)
-}
-
 type Division {
   boxes: FlatBoxes,
   depth_limit: Int,
@@ -56,9 +51,10 @@ pub fn measure(boxes: [read Region], within: Region, depth_limit: Int) -> Totals
 
   claim fails == (exact_union(boxes, within.spans) > Int.max_value())
   claim if succeeds { result.union == exact_union(boxes, within.spans) }
-  claim if succeeds {
-    result.by_depth.last() != 0 and every depth: Int {
-      depth < 1 or result.layer(depth) == limited_layer(boxes, within.spans, depth_limit, depth)
+  claim if succeeds { result.by_depth.last() != 0 }
+  claim if succeeds and depth_limit >= boxes.size {
+    every depth: Int {
+      depth < 1 or result.layer(depth) == exact_layer(boxes, within.spans, depth)
     }
   }
 
@@ -95,6 +91,7 @@ pub fn measure(boxes: [read Region], within: Region, depth_limit: Int) -> Totals
   }
 
   division.visit(0, cover, 0)
+  proof unreached_limit(boxes, within.spans, depth_limit)
   division.totals
 }
 
@@ -116,6 +113,10 @@ fn count_short_axes(box: Region, cell: Region) -> Int {
 
 // Adds a box that overlaps the current cell to its pieces, or to its cover if it spans the cell.
 fn Division.keep(edit self, piece: Piece, edit cover: Cover) {
+  proved require cover.depth < 1 << 48
+
+  claim never panics
+
   if piece.short_axes > 0 {
     @pieces.push(piece)
   } else {
@@ -152,6 +153,7 @@ fn Division.visit(edit self, first: Int, cover: Cover, start: Int) fails Overflo
 
   claim fails == (old self).overflows_with(old @cell.spans)
   claim if succeeds { @has_counted(@cell.spans, old self) }
+  claim never panics except ["deep recursion"]
   claim terminates
   decreases (girth(@cell.spans), 0)
 
@@ -166,7 +168,7 @@ fn Division.visit(edit self, first: Int, cover: Cover, start: Int) fails Overflo
   }
 
   cut = cuts.at_median(@pieces[first..], @cell, start, (piece, axis) => {
-    if cuts_slabs or not piece.is_slab() { @boxes.span(piece.box, axis) } else { none }
+    if cuts_slabs or not piece.is_slab() { @boxes.get(piece.box, axis) } else { none }
   })
 
   whole = @cell.spans[cut.axis]

@@ -4,10 +4,12 @@ import ./region { Region, Span }
 
 pub type FlatBoxes {
   spans: List<Span>,
+  pub readonly size: Int,
   pub readonly dimensions: Int,
   pub readonly all: ProofOnly<List<Region>>,
 }
   claim every box in @all { box.spans.size == @dimensions }
+  claim @size == @all.size
   claim is_flattened(@spans, @all, @dimensions)
 
 pub fn FlatBoxes.new(boxes: [read Region], dimensions: Int) -> FlatBoxes {
@@ -16,14 +18,30 @@ pub fn FlatBoxes.new(boxes: [read Region], dimensions: Int) -> FlatBoxes {
   claim result.all == boxes and result.dimensions == dimensions
 
   proof flattening(boxes, dimensions)
-  FlatBoxes { spans: boxes.flat_map(box => box.spans), dimensions, all: proof_only(boxes) }
+  FlatBoxes {
+    spans: boxes.flat_map(box => box.spans),
+    size: boxes.size,
+    dimensions,
+    all: proof_only(boxes),
+  }
 }
 
 pub fn FlatBoxes.span(self, box: Int, axis: Int) -> Span {
-  claim if 0 <= box < @all.size and 0 <= axis < @dimensions { result == @all[box].spans[axis] }
+  proved require 0 <= box < @size, 0 <= axis < @dimensions
+
+  claim result == @all[box].spans[axis]
+  claim never panics
 
   proof unfold is_flattened(@spans, @all, @dimensions)
   @spans[box * @dimensions + axis]
+}
+
+// A closure that a claim calls has to have an answer for any arguments, so it can't use `span`.
+pub fn FlatBoxes.get(self, box: Int, axis: Int) -> Span? {
+  claim result == @all.get(box)?.spans.get(axis)
+  claim never panics
+
+  if 0 <= box < @size and 0 <= axis < @dimensions { @span(box, axis) } else { none }
 }
 
 spec fn is_flattened(spans: [Span], boxes: [Region], dimensions: Int) -> Bool {

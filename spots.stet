@@ -99,6 +99,16 @@ proof fn slice_part(base: [List<Int>], at: Int, part: [Span]) {
   }
 }
 
+// Spots that fail a test make no difference to its count.
+pub proof fn rest_adds_nothing(part: [Span], whole: [Span], wanted: fn([Int]) -> Bool) {
+  require is_part_of(part, whole)
+  require every spot in spots_of(whole) { is_inside(spot, part) or not wanted(spot) }
+
+  claim spots_of(part).count(spot => wanted(spot)) == spots_of(whole).count(spot => wanted(spot))
+
+  spots_of_part(part, whole)
+}
+
 // A cut neither loses a spot nor repeats one.
 pub proof fn cut_adds_up(
   whole: [Span],

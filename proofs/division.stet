@@ -212,6 +212,19 @@ proof fn clipping(slab: Slab, boxes: [Region], cell: [Span]) {
 
 // What each kind of cell adds to the totals.
 
+// The volume that's counted under a depth, if all that's deeper than `limit` is counted under that.
+spec fn limited_layer(boxes: [Region], cell: [Span], limit: Int, depth: Int) -> Int {
+  spots_of(cell).count(spot => min(depth_at(spot, boxes), limit) == depth)
+}
+
+proof fn unreached_limit(boxes: [Region], cell: [Span], limit: Int) {
+  claim if limit >= boxes.size {
+    every depth: Int {
+      limited_layer(boxes, cell, limit, depth) == exact_layer(boxes, cell, depth)
+    }
+  }
+}
+
 proof fn halves_add_up(
   boxes: [Region],
   cell: [Span],
