@@ -6,6 +6,8 @@
 
 pub module
 
+part proofs/boxunion
+
 import ./division
 import ./exact {
   all_of_space, depth_at, exact_layer, exact_share, exact_union, has_no_room_to_spare, is_around,
@@ -144,74 +146,6 @@ pub fn find_gap(boxes: [LabeledBox], within: Region) -> List<Int>? fails MixedDi
   gaps.search(bounds_of(boxes), within)
 }
 
-// The claims above are written in terms of these definitions, and those in exact.stet.
-
-pub spec fn regions_of(boxes: [LabeledBox]) -> [Region] { boxes.map(box => box.bounds) }
-
-// With no region given, the volumes are those in all of space.
-pub spec fn scope_of(boxes: [LabeledBox], within: Region?) -> [Span] {
-  if within is some(given) { return given.spans }
-  all_of_space(boxes.first()?.bounds.spans.size else 1)
-}
-
-pub spec fn are_mixed(boxes: [LabeledBox], within: Region?) -> Bool {
-  any box in boxes { box.bounds.spans.size != scope_of(boxes, within).size }
-}
-
-pub spec fn union_of(boxes: [LabeledBox], within: Region?) -> Int {
-  exact_union(regions_of(boxes), scope_of(boxes, within))
-}
-
-// The layers run from depth 1 to the deepest that has any volume.
-pub spec fn are_layers_of(layers: [Layer], boxes: [LabeledBox], within: Region?) -> Bool {
-  layers.last()?.volume != 0
-    and (every at, layer in layers { layer.depth == at + 1 })
-    and every depth: Int {
-      depth < 1
-        or exact_layer(regions_of(boxes), scope_of(boxes, within), depth)
-          == (layers.get(depth - 1)?.volume else 0)
-    }
-}
-
-pub spec fn are_shares_of(shares: [Share], boxes: [LabeledBox], within: Region?) -> Bool {
-  shares.size == boxes.size and every index, share in shares {
-    share.label == boxes[index].label
-      and share.volume == exact_share(regions_of(boxes), scope_of(boxes, within), index)
-  }
-}
-
-pub spec fn is_smallest_around(space: Region, boxes: [LabeledBox]) -> Bool {
-  is_around(space.spans, regions_of(boxes)) and has_no_room_to_spare(space.spans, regions_of(boxes))
-}
-
-// A spot that's given is in the region and in no box. If none is given, there's no such spot.
-pub spec fn is_right_about_gaps(gap: List<Int>?, boxes: [LabeledBox], within: Region) -> Bool {
-  if gap is some(spot) {
-    is_inside(spot, within.spans) and every box in boxes { not is_inside(spot, box.bounds.spans) }
-  } else {
-    every spot: List<Int> {
-      if is_inside(spot, within.spans) {
-        any box in boxes { is_inside(spot, box.bounds.spans) }
-      }
-    }
-  }
-}
-
-proof fn gap_is_what_is_left(gap: List<Int>?, boxes: [LabeledBox], within: Region) {
-  require is_right_about_gaps(gap, boxes, within)
-
-  claim (gap is none) == (union_of(boxes, within) == exact_volume(within.spans))
-
-  regions = regions_of(boxes)
-  union_leaves_the_rest(regions, within.spans)
-  if gap is some(spot) {
-    lists_every_spot(within.spans, spot)
-    prove depth_at(spot, regions) == 0
-  } else {
-    prove every spot in spots_of(within.spans) { depth_at(spot, regions) > 0 }
-  }
-}
-
 fn bounds_of(boxes: [LabeledBox]) -> List<read Region> {
   claim result == regions_of(boxes)
 
@@ -298,11 +232,55 @@ fn bounding_region(boxes: [LabeledBox], dimensions: Int) -> Region {
   around
 }
 
-// On one axis, the side reaches as far as the boxes do, and no further.
-spec fn is_tight(side: Span, boxes: [Region], axis: Int) -> Bool {
-  (every box in boxes {
-    box.spans.get(axis) is some(span) and side.from <= span.from and span.to <= side.to
-  })
-    and (any box in boxes { box.spans.get(axis)?.from == side.from })
-    and any box in boxes { box.spans.get(axis)?.to == side.to }
+// The claims are written in terms of these definitions, and those in exact.stet.
+
+pub spec fn regions_of(boxes: [LabeledBox]) -> [Region] { boxes.map(box => box.bounds) }
+
+// With no region given, the volumes are those in all of space.
+pub spec fn scope_of(boxes: [LabeledBox], within: Region?) -> [Span] {
+  if within is some(given) { return given.spans }
+  all_of_space(boxes.first()?.bounds.spans.size else 1)
+}
+
+pub spec fn are_mixed(boxes: [LabeledBox], within: Region?) -> Bool {
+  any box in boxes { box.bounds.spans.size != scope_of(boxes, within).size }
+}
+
+pub spec fn union_of(boxes: [LabeledBox], within: Region?) -> Int {
+  exact_union(regions_of(boxes), scope_of(boxes, within))
+}
+
+// The layers run from depth 1 to the deepest that has any volume.
+pub spec fn are_layers_of(layers: [Layer], boxes: [LabeledBox], within: Region?) -> Bool {
+  layers.last()?.volume != 0
+    and (every at, layer in layers { layer.depth == at + 1 })
+    and every depth: Int {
+      depth < 1
+        or exact_layer(regions_of(boxes), scope_of(boxes, within), depth)
+          == (layers.get(depth - 1)?.volume else 0)
+    }
+}
+
+pub spec fn are_shares_of(shares: [Share], boxes: [LabeledBox], within: Region?) -> Bool {
+  shares.size == boxes.size and every index, share in shares {
+    share.label == boxes[index].label
+      and share.volume == exact_share(regions_of(boxes), scope_of(boxes, within), index)
+  }
+}
+
+pub spec fn is_smallest_around(space: Region, boxes: [LabeledBox]) -> Bool {
+  is_around(space.spans, regions_of(boxes)) and has_no_room_to_spare(space.spans, regions_of(boxes))
+}
+
+// A spot that's given is in the region and in no box. If none is given, there's no such spot.
+pub spec fn is_right_about_gaps(gap: List<Int>?, boxes: [LabeledBox], within: Region) -> Bool {
+  if gap is some(spot) {
+    is_inside(spot, within.spans) and every box in boxes { not is_inside(spot, box.bounds.spans) }
+  } else {
+    every spot: List<Int> {
+      if is_inside(spot, within.spans) {
+        any box in boxes { is_inside(spot, box.bounds.spans) }
+      }
+    }
+  }
 }

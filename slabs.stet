@@ -7,59 +7,6 @@ part proofs/slabs
 import ./region { Region, Span, is_inside }
 import ./spots { axes_multiply, lists_every_spot, spots_of }
 
-// A box's span on the one axis where it falls short of the cell. Only proofs keep these.
-pub data Slab { box: Size, axis: Int, span: Span }
-
-// A spot may have only the first few axes, and is then in none of the slabs of the others.
-pub spec fn Slab.has(self, spot: [Int]) -> Bool {
-  0 <= @axis < spot.size and @span.from <= spot[@axis] < @span.to
-}
-
-pub spec fn depth_in(slabs: [Slab], spot: [Int]) -> Int { slabs.count(slab => slab.has(spot)) }
-
-// The sum of the numbers of the boxes that are there.
-pub spec fn boxes_in(slabs: [Slab], spot: [Int]) -> Int {
-  slabs.sum(slab => if slab.has(spot) { Int(slab.box) } else { 0 })
-}
-
-// The depth that a spot is counted under, which is its own unless that has reached the limit.
-pub spec fn counted_depth(slabs: [Slab], spot: [Int], limit: Int) -> Int {
-  opaque
-
-  claim if limit > 0 {
-    result >= 0 and min(result, limit) == min(depth_in(slabs, spot), limit)
-  }
-
-  at = spot.last() else return 0
-  earlier = spot[..spot.size - 1]
-  proof one_more_axis(slabs, earlier, at)
-  prove earlier + [at] == spot
-  counted_depth(slabs, earlier, limit) + min(depth_on(slabs, earlier.size, at), limit)
-}
-
-pub spec fn slab_layer(slabs: [Slab], cell: [Span], limit: Int, depth: Int) -> Int {
-  spots_of(cell).count(spot => counted_depth(slabs, spot, limit) == depth)
-}
-
-pub spec fn slab_share(slabs: [Slab], cell: [Span], box: Int) -> Int {
-  spots_of(cell).count(spot => depth_in(slabs, spot) == 1 and boxes_in(slabs, spot) == box)
-}
-
-pub spec fn are_volumes_of(volumes: [Amount], slabs: [Slab], cell: [Span], limit: Int) -> Bool {
-  limit > 0
-    and volumes.size > 0
-    and (every depth, volume in volumes {
-      volume == saturated(slab_layer(slabs, cell, limit, depth))
-    })
-    and every spot in spots_of(cell) { counted_depth(slabs, spot, limit) < volumes.size }
-}
-
-pub spec fn are_shares_of(patches: [Patch], slabs: [Slab], cell: [Span]) -> Bool {
-  are_patches_of(patches, slabs) and every box: Size {
-    saturated(volume_of_box(patches, box)) == saturated(slab_share(slabs, cell, box))
-  }
-}
-
 // Where a slab begins (a step of 1) or ends (a step of -1).
 type Edge { at: Int, box: Size, step: Int } where step == 1 or step == -1
 
@@ -68,22 +15,8 @@ type Edge { at: Int, box: Size, step: Int } where step == 1 or step == -1
 // when it's converted to an Int. Sums and products keep that meaning, as no amount is negative.
 pub type Amount = u64
 
-pub spec fn saturated(exact: Int) -> Int { min(exact, u64.max_value()) }
-
 // A volume that one box covers alone. A box may have several.
 pub data Patch { box: Size, volume: Amount }
-
-pub spec fn volume_of_box(patches: [Patch], box: Int) -> Int {
-  claim result >= 0
-
-  patches.sum(patch => if patch.box == box { Int(patch.volume) } else { 0 })
-}
-
-pub spec fn are_patches_of(patches: [Patch], slabs: [Slab]) -> Bool {
-  every patch in patches {
-    any slab in slabs { slab.box == patch.box }
-  }
-}
 
 fn scale(edit patches: [Patch], factor: Amount) {
   claim is_scaled(patches, old patches, factor)
@@ -267,5 +200,74 @@ fn convolve(a: [Amount], b: [Amount], edit product: List<Amount>) {
 
       product[i + j] = product[i + j].saturating_add(volume.saturating_mul(b[j]))
     }
+  }
+}
+
+// The claims that callers rely on are written in terms of these definitions.
+
+// A box's span on the one axis where it falls short of the cell. Only proofs keep these.
+pub data Slab { box: Size, axis: Int, span: Span }
+
+// A spot may have only the first few axes, and is then in none of the slabs of the others.
+pub spec fn Slab.has(self, spot: [Int]) -> Bool {
+  0 <= @axis < spot.size and @span.from <= spot[@axis] < @span.to
+}
+
+pub spec fn depth_in(slabs: [Slab], spot: [Int]) -> Int { slabs.count(slab => slab.has(spot)) }
+
+// The sum of the numbers of the boxes that are there.
+pub spec fn boxes_in(slabs: [Slab], spot: [Int]) -> Int {
+  slabs.sum(slab => if slab.has(spot) { Int(slab.box) } else { 0 })
+}
+
+// The depth that a spot is counted under, which is its own unless that has reached the limit.
+pub spec fn counted_depth(slabs: [Slab], spot: [Int], limit: Int) -> Int {
+  opaque
+
+  claim if limit > 0 {
+    result >= 0 and min(result, limit) == min(depth_in(slabs, spot), limit)
+  }
+
+  at = spot.last() else return 0
+  earlier = spot[..spot.size - 1]
+  proof one_more_axis(slabs, earlier, at)
+  prove earlier + [at] == spot
+  counted_depth(slabs, earlier, limit) + min(depth_on(slabs, earlier.size, at), limit)
+}
+
+pub spec fn slab_layer(slabs: [Slab], cell: [Span], limit: Int, depth: Int) -> Int {
+  spots_of(cell).count(spot => counted_depth(slabs, spot, limit) == depth)
+}
+
+pub spec fn slab_share(slabs: [Slab], cell: [Span], box: Int) -> Int {
+  spots_of(cell).count(spot => depth_in(slabs, spot) == 1 and boxes_in(slabs, spot) == box)
+}
+
+pub spec fn saturated(exact: Int) -> Int { min(exact, u64.max_value()) }
+
+pub spec fn volume_of_box(patches: [Patch], box: Int) -> Int {
+  claim result >= 0
+
+  patches.sum(patch => if patch.box == box { Int(patch.volume) } else { 0 })
+}
+
+pub spec fn are_patches_of(patches: [Patch], slabs: [Slab]) -> Bool {
+  every patch in patches {
+    any slab in slabs { slab.box == patch.box }
+  }
+}
+
+pub spec fn are_volumes_of(volumes: [Amount], slabs: [Slab], cell: [Span], limit: Int) -> Bool {
+  limit > 0
+    and volumes.size > 0
+    and (every depth, volume in volumes {
+      volume == saturated(slab_layer(slabs, cell, limit, depth))
+    })
+    and every spot in spots_of(cell) { counted_depth(slabs, spot, limit) < volumes.size }
+}
+
+pub spec fn are_shares_of(patches: [Patch], slabs: [Slab], cell: [Span]) -> Bool {
+  are_patches_of(patches, slabs) and every box: Size {
+    saturated(volume_of_box(patches, box)) == saturated(slab_share(slabs, cell, box))
   }
 }
