@@ -37,6 +37,11 @@ MixedDimensions is Shown {
 
 // Makes a box from a (from, to) pair for each axis.
 pub fn LabeledBox.new(take label: Text, bounds: [(Int, Int)]) -> LabeledBox fails InvalidBounds {
+  claim fails == (Region.new(bounds) fails)
+  claim if succeeds {
+    result.label == label and result.bounds == Region.new(bounds)
+  }
+
   LabeledBox { label, bounds: Region.new(bounds) }
 }
 

@@ -1,7 +1,7 @@
 // Cases that were worked out by hand.
 import boxunion {
-  LabeledBox, Layer, MixedDimensions, Overflow, Region, Share, find_gap, measure, sole_shares,
-  union_volume,
+  InvalidBounds, LabeledBox, Layer, MixedDimensions, Overflow, Region, Share, find_gap, measure,
+  sole_shares, union_volume,
 }
 
 const least = Int.min_value()
@@ -175,4 +175,34 @@ test "a fine mesh of long threads is measured without cutting it up" {
   expect report.layers.map(layer => layer.volume) == [2 * count * alone, count * count]
   expect report.shares.all(share => share.volume == alone)
   expect report.uncovered_volume() fails Overflow {}
+}
+
+// Unless the search passes over whole plates, it has to look at 8 billion cells.
+test "a covered lattice is searched without cutting up its grid" {
+  space = Region([(0, 2_000), (0, 2_000), (0, 2_000)])
+  var plates = List<LabeledBox>()
+  for at in 0..2_000 {
+    plates.push(box([(at, at + 1), (0, 2_000), (0, 2_000)]))
+    plates.push(box([(0, 2_000), (at, at + 1), (0, 2_000)]))
+    plates.push(box([(0, 2_000), (0, 2_000), (at, at + 1)]))
+  }
+
+  expect find_gap(plates, space) is none
+}
+
+// The proofs leave out running out of stack, so this tries the deepest shapes.
+test "a long staircase and many axes don't run out of stack" {
+  steps = List.filled_by(20_000, at => box([(at, at + 2), (at, at + 2)]))
+  expect measure(steps).layers.map(layer => layer.volume) == [2 * 20_000 + 2, 19_999]
+
+  cubes = [box(List.filled(300, (0, 1))), box(List.filled(300, (1, 2)))]
+  report = measure(cubes)
+  expect report.shares.map(share => share.volume) == [1, 1] and not report.is_covered()
+}
+
+test "each failure says what's wrong" {
+  expect "{MixedDimensions { index: 3, found: 1, expected: 2 }}" == "box 3 has 1 axis, not 2"
+  expect "{InvalidBounds.no_axes}" == "a box needs at least one axis"
+  expect "{InvalidBounds.reversed(1)}" == "the bounds on axis 1 end before they begin"
+  expect "{Overflow {}}" == "the volume is more than 9223372036854775807"
 }
