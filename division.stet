@@ -81,8 +81,6 @@ pub fn measure(boxes: [read Region], within: Region, depth_limit: Int) -> Totals
       depth_by(division.pieces, cover, boxes, spot) == depth_at(spot, boxes[..box])
     }
 
-    prove boxes[..box + 1] == boxes[..box] + [bounds]
-    proof discarding(bounds.spans, within.spans)
     if not bounds.overlaps(within) { continue }
 
     piece = Piece { box, short_axes: count_short_axes(bounds, within) }
@@ -101,12 +99,7 @@ fn count_short_axes(box: Region, cell: Region) -> Int {
   claim result == short_axes_of(box.spans, cell.spans)
 
   var short_axes = 0
-  for axis, span in box.spans {
-    invariant short_axes
-      == range_list(0, axis).count(other => is_short(box.spans, cell.spans, other))
-
-    short_axes += Int(not span.covers(cell.spans[axis]))
-  }
+  for axis, span in box.spans { short_axes += Int(not span.covers(cell.spans[axis])) }
 
   short_axes
 }
@@ -253,9 +246,7 @@ fn Totals.count_layers(
       and @has_layers_added(old self, cell.boxes, cell.spans, depth_limit)
   }
 
-  proof no_layers_yet(cell)
   for extra, volume in volumes {
-    invariant @has_sound_layers() and @sole == old @sole
     invariant @union == old @union + cell.union_below(extra)
     invariant every depth: Int {
       depth < 1 or @layer(depth) == (old self).layer(depth) + cell.layer_below(extra, depth)
@@ -330,9 +321,6 @@ fn add_slab(edit slabs: Slabs, box: Size, boxes: FlatBoxes, cell: Region) {
     and is_slab_in(slab, boxes.all, cell.spans)
 
   for axis, side in cell.spans {
-    invariant every other in 0..axis { not is_short(boxes.all[box].spans, cell.spans, other) }
-    invariant identical(slabs, old slabs)
-
     span = boxes.span(box, axis)
     if span.covers(side) { continue }
 
@@ -360,6 +348,7 @@ fn Division.visit_half(edit self, first: Int, cover: Cover, axis: Int, half: Spa
   var half_cover = cover
   proof narrowing_cover(stack[first..], cover, @boxes.all, cell, axis, half)
   for at in first..end {
+    // The whole cell's pieces stay as they are, under those of the half.
     invariant stack.is_prefix_of(@pieces)
     invariant are_in_cell(@pieces[end..], half_cover, @boxes.all, @cell.spans)
     invariant half_cover.depth + (@pieces.size - end) <= cover.depth + (at - first)
@@ -372,7 +361,6 @@ fn Division.visit_half(edit self, first: Int, cover: Cover, axis: Int, half: Spa
     span = @boxes.span(piece.box, axis)
     prove stack[first..at + 1] == stack[first..at] + [piece]
     prove is_in_cell(piece, @boxes.all, cell)
-    proof discarding(@boxes.all[piece.box].spans, @cell.spans)
     if not span.overlaps(half) { continue }
 
     short_axes = piece.short_axes - Int(span.covers(half) and not span.covers(whole))
@@ -382,13 +370,9 @@ fn Division.visit_half(edit self, first: Int, cover: Cover, axis: Int, half: Spa
       short_axes,
     })
 
-    spec kept = @pieces[end..]
     @keep(Piece { ..piece, short_axes }, edit half_cover)
-    prove @pieces[end..]
-      == if short_axes > 0 { kept + [Piece { ..piece, short_axes }] } else { kept }
   }
 
-  prove stack[first..end] == stack[first..]
   @visit(end, half_cover, (axis + 1) % @cell.dimensions())
   @pieces.truncate(end)
   @cell.spans[axis] = whole

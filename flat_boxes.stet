@@ -17,7 +17,6 @@ pub fn FlatBoxes.new(boxes: [read Region], dimensions: Int) -> FlatBoxes {
 
   claim result.all == boxes and result.dimensions == dimensions
 
-  proof flattening(boxes, dimensions)
   FlatBoxes {
     spans: boxes.flat_map(box => box.spans),
     size: boxes.size,
@@ -32,7 +31,6 @@ pub fn FlatBoxes.span(self, box: Int, axis: Int) -> Span {
   claim result == @all[box].spans[axis]
   claim never panics
 
-  proof unfold is_flattened(@spans, @all, @dimensions)
   @spans[box * @dimensions + axis]
 }
 
@@ -49,20 +47,5 @@ spec fn is_flattened(spans: [Span], boxes: [Region], dimensions: Int) -> Bool {
 
   spans.size == boxes.size * dimensions and every index, box in boxes {
     every axis, span in box.spans { spans.get(index * dimensions + axis) == span }
-  }
-}
-
-proof fn flattening(boxes: [Region], dimensions: Int) {
-  require every box in boxes { box.spans.size == dimensions }
-
-  claim is_flattened(boxes.flat_map(box => box.spans), boxes, dimensions)
-
-  unfold is_flattened(boxes.flat_map(box => box.spans), boxes, dimensions)
-  if boxes.last() is some(last) {
-    rest = boxes[..boxes.size - 1]
-    flattening(rest, dimensions)
-    unfold is_flattened(rest.flat_map(box => box.spans), rest, dimensions)
-    prove boxes == rest + [last]
-    prove boxes.flat_map(box => box.spans) == rest.flat_map(box => box.spans) + last.spans
   }
 }

@@ -105,9 +105,5 @@ proof fn at_most_one_is_there(boxes: [Region], spot: [Int]) {
   if boxes.last() is some(last) {
     rest = boxes[..boxes.size - 1]
     at_most_one_is_there(rest, spot)
-    prove boxes == rest + [last]
-    prove if is_inside(spot, last.spans) {
-      every box in rest { not is_inside(spot, box.spans) }
-    }
   }
 }

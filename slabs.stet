@@ -79,11 +79,10 @@ pub fn Slabs.measure(edit self, cell: Region, depth_limit: Int) {
 
   proof no_axes_yet(@added, cell.spans[..0], depth_limit)
 
-  // After each pass, the answers are right for the axes so far.
   for axis, side in cell.spans {
-    invariant @added == old @added and @dimensions() == (old self).dimensions()
+    // After each pass, the answers are right for the axes so far.
     invariant are_volumes_of(@volumes, @added, cell.spans[..axis], depth_limit)
-    invariant are_shares_of(@patches, @added, cell.spans[..axis])
+      and are_shares_of(@patches, @added, cell.spans[..axis])
 
     spec before = @patches
     earlier_patches = @patches.size
@@ -105,7 +104,6 @@ pub fn Slabs.measure(edit self, cell: Region, depth_limit: Int) {
     swap(edit @volumes, edit @spare)
   }
 
-  prove cell.spans[..cell.spans.size] == cell.spans
   for edit edges in @edges { edges.clear() }
   @added = proof_only([])
 }
@@ -139,12 +137,10 @@ fn Slabs.sweep(edit self, axis: Int, side: Span, depth_limit: Int) {
   for passed, edge in @edges[axis] {
     invariant at == if passed == 0 { side.from } else { edges[passed - 1].at }
     invariant depth == steps(edges[..passed]) and open_boxes == box_steps(edges[..passed])
-    invariant @lengths.size == min(edges.size / 2, depth_limit) + 1
     invariant every i, length in @lengths {
       length == length_at_depth(@added, axis, side.from, at, depth_limit, i)
     }
 
-    invariant earlier.is_prefix_of(@patches) and are_patches_of(@patches[earlier.size..], @added)
     invariant every box: Size {
       volume_of_box(@patches[earlier.size..], box) == length_alone(@added, axis, side.from, at, box)
     }
@@ -188,12 +184,10 @@ fn convolve(a: [Amount], b: [Amount], edit product: List<Amount>) {
   first = b.find_where(length => length > 0) else return
   last = b.find_last_where(length => length > 0) else return
   for i, volume in a {
-    invariant product.size == a.size + b.size - 1
     invariant every k, item in product { item == saturated(convolution(a, b, k, i)) }
 
     if volume == 0 { continue }
     for j in first..last + 1 {
-      invariant product.size == a.size + b.size - 1
       invariant every k, item in product {
         item == saturated(convolution(a, b, k, if k < i + j { i + 1 } else { i }))
       }

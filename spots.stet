@@ -30,12 +30,10 @@ pub proof fn lists_every_spot(spans: [Span], spot: [Int]) {
   require is_inside(spot, spans)
   claim spots_of(spans).has(spot)
 
-  unfold spots_of(spans)
   if spans.last() is some(last) {
     axis = spans.size - 1
     lists_every_spot(spans[..axis], spot[..axis])
     stacked_has(spots_of(spans[..axis]), last.from, last.to, spot[..axis], spot[axis])
-    prove spot[..axis] + [spot[axis]] == spot
   }
 }
 
@@ -54,8 +52,6 @@ pub proof fn spots_of_part(part: [Span], whole: [Span]) {
   require is_part_of(part, whole)
   claim spots_of(part) == spots_of(whole).filter(spot => is_inside(spot, part))
 
-  unfold spots_of(part)
-  unfold spots_of(whole)
   if whole.last() is some(last) {
     axis = whole.size - 1
     spots_of_part(part[..axis], whole[..axis])
@@ -95,7 +91,6 @@ proof fn slice_part(base: [List<Int>], at: Int, part: [Span]) {
     slice_part(base[..base.size - 1], at, part)
     prove is_inside(last + [at], part)
       == (is_inside(last, part[..axis]) and part[axis].from <= at < part[axis].to)
-    prove base == base[..base.size - 1] + [last]
   }
 }
 
@@ -127,7 +122,6 @@ pub proof fn cut_adds_up(
   high = whole.with_item_at(axis, upper)
   spots_of_part(low, whole)
   spots_of_part(high, whole)
-  prove every spot in spots_of(whole) { is_inside(spot, low) != is_inside(spot, high) }
   permutation_partition(
     spots_of(whole),
     spot => is_inside(spot, low),
@@ -155,8 +149,6 @@ pub proof fn axes_multiply(
     == spots_of(spans[..axis]).count(spot => earlier(spot))
       * range_list(spans[axis].from, spans[axis].to).count(latest)
 
-  unfold spots_of(spans[..axis + 1])
-  prove spans[..axis + 1][..axis] == spans[..axis]
   stacked_multiplies(
     spots_of(spans[..axis]),
     spans[axis].from,

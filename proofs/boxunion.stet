@@ -8,7 +8,6 @@ proof fn gap_is_what_is_left(gap: List<Int>?, boxes: [LabeledBox], within: Regio
   claim (gap is none) == (union_of(boxes, within) == exact_volume(within.spans))
 
   regions = regions_of(boxes)
-  union_leaves_the_rest(regions, within.spans)
   if gap is some(spot) {
     lists_every_spot(within.spans, spot)
     prove depth_at(spot, regions) == 0

@@ -93,18 +93,10 @@ spec fn Totals.has_layers_added(
   }
 }
 
-proof fn discarding(box: [Span], cell: [Span]) {
-  require box.size == cell.size
-
-  claim meets(box, cell) or every spot in spots_of(cell) { not is_inside(spot, box) }
-}
-
 proof fn factoring_out(box: [Span], cell: [Span]) {
   require meets(box, cell), short_axes_of(box, cell) == 0
 
-  claim every axis in 0..cell.size { not is_short(box, cell, axis) } by {
-    prove range_list(0, cell.size)[axis] == axis
-  }
+  claim every axis in 0..cell.size { not is_short(box, cell, axis) }
 
   claim every spot in spots_of(cell) { is_inside(spot, box) }
 }
@@ -166,12 +158,6 @@ proof fn narrowing_cover(
   claim every spot in spots_of(narrow) { spots_of(cell).has(spot) } by {
     lists_every_spot(cell, spot)
   }
-
-  if cover.depth > 0 {
-    factoring_out(boxes[cover.last_box].spans, cell)
-    prove not is_short(boxes[cover.last_box].spans, cell, axis)
-    narrowing(boxes[cover.last_box].spans, cell, axis, half)
-  }
 }
 
 proof fn has_a_face(box: [Span], cell: [Span]) {
@@ -205,9 +191,6 @@ proof fn clipping(slab: Slab, boxes: [Region], cell: [Span]) {
     axis => is_short(box, cell, axis),
     axis => axis != slab.axis and is_short(box, cell, axis),
   )
-  prove every axis in 0..cell.size { axis == slab.axis or not is_short(box, cell, axis) } by {
-    prove range_list(0, cell.size)[axis] == axis
-  }
 }
 
 // What each kind of cell adds to the totals.
@@ -289,22 +272,7 @@ proof fn alone_under_cover(cover: Cover, boxes: [Region], cell: [Span], box: Int
     cover.depth == 0
       or is_alone_at(spot, boxes, box) == (depth_at(spot, boxes) == 1 and box == cover.last_box)
   } by {
-    if cover.depth > 0 {
-      factoring_out(boxes[cover.last_box].spans, cell)
-      only_one_is_alone(spot, boxes, cover.last_box, box)
-    }
-  }
-}
-
-proof fn only_one_is_alone(spot: [Int], boxes: [Region], there: Int, box: Int) {
-  require 0 <= there < boxes.size, is_inside(spot, boxes[there].spans)
-
-  claim is_alone_at(spot, boxes, box) == (depth_at(spot, boxes) == 1 and box == there)
-
-  prove depth_at(spot, boxes.without(there)) == depth_at(spot, boxes) - 1
-
-  if 0 <= box < boxes.size and box != there {
-    prove boxes.without(there)[if box < there { box } else { box - 1 }] == boxes[box]
+    if cover.depth > 0 { factoring_out(boxes[cover.last_box].spans, cell) }
   }
 }
 
@@ -346,15 +314,6 @@ spec fn SlabCell.layer_below(self, extra: Int, depth: Int) -> Int {
     .count(spot => @extra_at(spot) < extra and min(depth_at(spot, @boxes), @limit) == depth)
 }
 
-proof fn no_layers_yet(cell: SlabCell) {
-  require cell.is_valid()
-
-  claim cell.union_below(0) == 0 by { unfold cell.union_below(0) }
-  claim every depth: Int { cell.layer_below(0, depth) == 0 } by {
-    unfold cell.layer_below(0, depth)
-  }
-}
-
 proof fn one_more_layer(cell: SlabCell, extra: Int) {
   require cell.is_valid(), extra >= 0
 
@@ -384,14 +343,10 @@ proof fn one_more_layer(cell: SlabCell, extra: Int) {
 proof fn all_layers(cell: SlabCell, count: Int) {
   require every spot in spots_of(cell.spans) { cell.extra_at(spot) < count }
 
-  claim cell.union_below(count) == exact_union(cell.boxes, cell.spans) by {
-    unfold cell.union_below(count)
-  }
+  claim cell.union_below(count) == exact_union(cell.boxes, cell.spans)
 
   claim every depth: Int {
     cell.layer_below(count, depth) == limited_layer(cell.boxes, cell.spans, cell.limit, depth)
-  } by {
-    unfold cell.layer_below(count, depth)
   }
 }
 
@@ -415,16 +370,9 @@ proof fn shares_among_slabs(cell: SlabCell, box: Int) {
         == (depth_in(cell.slabs, spot) == 1 and boxes_in(cell.slabs, spot) == box)
     } by {
       only_slab(cell.slabs, spot)
-      if cell.slabs.first_where(slab => slab.has(spot)) is some(slab) {
-        only_one_is_alone(spot, cell.boxes, slab.box, box)
-      }
     }
   } else {
     alone_under_cover(cell.cover, cell.boxes, cell.spans, box)
-    prove every spot in spots_of(cell.spans) {
-      is_alone_at(spot, cell.boxes, box)
-        == (cell.cover.depth == 1 and box == cell.cover.last_box and cell.extra_at(spot) == 0)
-    }
   }
 }
 

@@ -129,9 +129,6 @@ proof fn steps_to_prefix(edges: [Edge], passed: Int, at: Int) {
   require every edge in edges[passed..] { at < edge.at }
   claim steps_to(edges, at) == steps(edges[..passed])
   claim box_steps_to(edges, at) == box_steps(edges[..passed])
-
-  prove edges == edges[..passed] + edges[passed..]
-  prove steps_to(edges[passed..], at) == 0 and box_steps_to(edges[passed..], at) == 0
 }
 
 // What a stretch from `from` to `to`, with the same slabs all along it, adds to the lengths.
@@ -155,8 +152,6 @@ proof fn one_more_stretch(
       == length_at_depth(slabs, axis, start, from, limit, i)
         + if i == min(depth, limit) { to - from } else { 0 }
   } by {
-    unfold length_at_depth(slabs, axis, start, to, limit, i)
-    unfold length_at_depth(slabs, axis, start, from, limit, i)
     range_list_join(start, from, to)
   }
 
@@ -164,10 +159,6 @@ proof fn one_more_stretch(
     length_alone(slabs, axis, start, to, box)
       == length_alone(slabs, axis, start, from, box)
         + if depth == 1 and boxes == box { to - from } else { 0 }
-  } by {
-    unfold length_alone(slabs, axis, start, to, box)
-    unfold length_alone(slabs, axis, start, from, box)
-    range_list_join(start, from, to)
   }
 
   claim if from < to { 0 <= depth <= slabs.count(slab => slab.axis == axis) }
@@ -193,32 +184,12 @@ proof fn one_more_axis(slabs: [Slab], spot: [Int], at: Int) {
   claim boxes_in(slabs, spot + [at]) == boxes_in(slabs, spot) + boxes_on(slabs, spot.size, at)
   claim if depth_in(slabs, spot) == 0 { boxes_in(slabs, spot) == 0 }
   claim if depth_on(slabs, spot.size, at) == 0 { boxes_on(slabs, spot.size, at) == 0 }
-
-  prove every slab in slabs {
-    Int(slab.has(spot + [at])) == Int(slab.has(spot)) + Int(slab.is_at(spot.size, at))
-  }
-}
-
-proof fn counted_with_one_more_axis(slabs: [Slab], spot: [Int], at: Int, limit: Int) {
-  require limit > 0
-
-  claim counted_depth(slabs, spot + [at], limit)
-    == counted_depth(slabs, spot, limit) + min(depth_on(slabs, spot.size, at), limit)
-  claim (spot + [at])[..spot.size] == spot
-
-  unfold counted_depth(slabs, spot + [at], limit)
-  prove (spot + [at])[..spot.size] == spot
 }
 
 proof fn no_axes_yet(slabs: [Slab], cell: [Span], limit: Int) {
   require cell.is_empty(), limit > 0
 
   claim are_volumes_of([1], slabs, cell, limit) and are_shares_of([], slabs, cell)
-
-  prove spots_of(cell).size == 1
-  prove every spot in spots_of(cell) {
-    depth_in(slabs, spot) == 0 and counted_depth(slabs, spot, limit) == 0
-  }
 }
 
 // It makes no difference to a saturated product whether a factor was saturated first.
@@ -348,13 +319,6 @@ proof fn length_of_any_depth(
 
   claim item_or_zero(lengths, depth)
     == length_at_depth(slabs, axis, side.from, side.to, limit, depth)
-
-  unfold length_at_depth(slabs, axis, side.from, side.to, limit, depth)
-  prove every at in range_list(side.from, side.to) {
-    0 <= min(depth_on(slabs, axis, at), limit) < lengths.size
-  } by {
-    few_slabs(slabs, axis, at)
-  }
 }
 
 proof fn one_more_term(slabs: [Slab], cell: [Span], axis: Int, limit: Int, depth: Int, i: Int) {
@@ -371,17 +335,6 @@ proof fn one_more_term(slabs: [Slab], cell: [Span], axis: Int, limit: Int, depth
         depth - i,
       )
 
-  unfold length_at_depth(slabs, axis, cell[axis].from, cell[axis].to, limit, depth - i)
-  prove every spot in spots_of(cell[..axis]) {
-    every at in cell[axis].from..cell[axis].to {
-      earlier_depth(slabs, spot + [at], limit) == counted_depth(slabs, spot, limit)
-        and counted_depth(slabs, spot + [at], limit)
-          == counted_depth(slabs, spot, limit) + min(depth_on(slabs, axis, at), limit)
-    }
-  } by {
-    counted_with_one_more_axis(slabs, spot, at, limit)
-  }
-
   axes_multiply(
     cell,
     axis,
@@ -389,10 +342,6 @@ proof fn one_more_term(slabs: [Slab], cell: [Span], axis: Int, limit: Int, depth
     spot => counted_depth(slabs, spot, limit) == i,
     at => min(depth_on(slabs, axis, at), limit) == depth - i,
   )
-  prove shallow_layer(slabs, cell, axis, limit, depth, i + 1)
-    == shallow_layer(slabs, cell, axis, limit, depth, i) + spots_of(cell[..axis + 1]).count(
-      spot => earlier_depth(slabs, spot, limit) == i and counted_depth(slabs, spot, limit) == depth
-    )
 }
 
 spec fn is_scaled(scaled: [Patch], patches: [Patch], factor: Int) -> Bool {
@@ -410,7 +359,6 @@ proof fn scaling_adds_up(scaled: [Patch], patches: [Patch], factor: Int, box: In
   if patches.size > 0 {
     last = patches.size - 1
     scaling_adds_up(scaled[..last], patches[..last], factor, box)
-    prove patches == patches[..last] + [patches[last]] and scaled == scaled[..last] + [scaled[last]]
   }
 }
 
@@ -438,20 +386,13 @@ proof fn shares_with_one_more_axis(
 
   claim are_shares_of(patches, slabs, cell[..axis + 1])
 
-  prove patches == patches[..before.size] + patches[before.size..]
-  prove are_patches_of(patches[..before.size], slabs)
-    and are_patches_of(patches[before.size..], slabs)
   prove every box: Size {
     saturated(volume_of_box(patches, box)) == saturated(slab_share(slabs, cell[..axis + 1], box))
   } by {
     scaling_adds_up(patches[..before.size], before, lengths[0], box)
     scaling_adds_up(patches[before.size..], swept, volumes[0], box)
     saturated_product(volume_of_box(before, box), lengths[0])
-    saturated_product(slab_share(slabs, cell[..axis], box), lengths[0])
-    saturated_product(slab_layer(slabs, cell[..axis], limit, 0), volume_of_box(swept, box))
     alone_on_one_axis(slabs, cell, axis, limit, box)
-    prove volume_of_box(patches, box)
-      == volume_of_box(patches[..before.size], box) + volume_of_box(patches[before.size..], box)
   }
 }
 
