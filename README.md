@@ -56,18 +56,46 @@ the layers, so use a narrower call if you don't need them. On one core:
 | 2,000 trade-offs in 4D, all from the origin | 0.2 s | 18 s |
 
 ## What's proved
+These hold for any boxes, in any number of dimensions. The claims define a volume as a plain count
+of spots (exact.stet and spots.stet), and use none of the measuring code to do so.
+
+- The union, each layer and each share are exact. The layers run from depth 1 to the deepest that
+  occurs, and each share has its own box's label and position.
+- `measure`, `union_volume` and `sole_shares` fail with `MixedDimensions` just when the numbers of
+  axes differ, and otherwise with `Overflow` just when the union is too large. `find_gap` fails only
+  in the first case. All four end, and never panic unless the stack runs out.
+- With no region given, nothing that a box covers is left out. The report's region is the smallest
+  around the boxes that have any volume, and has no volume if none of them does.
+- Removing a box lowers the union by exactly its share, with or without a region. The layers add up
+  to the union, and `measure` has the same union and shares as the narrower calls.
 - A spot that `find_gap` or `measure` reports is inside the region and in no box. If they report
-  none, every spot of the region is in some box. The search for one always ends.
-- `overlaps` is true just when two regions share a spot, so never when they merely touch.
-- A single region's `volume()` is exact, and fails just when it's too large for an Int.
-- `uncovered_volume()` is exactly the region's volume less the report's `union`, and fails just
-  when that's too large.
+  none, every spot of the region is in some box.
+- In a report from `measure`, `uncovered_volume()` is the number of the region's spots that are in
+  no box, and fails just when that's too large. `is_covered()` is true just when that number is 0.
+- `overlaps` is true just when two regions share a spot, so never when they merely touch. If no two
+  boxes do more than touch, the report has no layer deeper than 1.
+- A box or region is refused just when it has no axes or a `from` beyond its `to`, and otherwise has
+  the bounds that it was given. Its `volume()` is exact, and fails just when it's too large.
+
+The public calls' claims are in boxunion.stet and region.stet, and those that relate one answer to
+another are in proved.stet.
+
+### Where the proofs stop
+- They say nothing about time, memory or the depth of the stack.
+- They take Stet's own libraries on trust, such as its sorting and its choice of a median.
+- A `Report`'s fields are public. In one that you build or change yourself, `uncovered_volume()` is
+  just the region's volume less whatever `union` holds.
+
+## What's checked at run time
+`has` and `overlaps` panic if their argument has another number of axes. So does building a `Span`
+or `Region` field by field with invalid bounds, or `uncovered_volume()` with a negative `union`.
 
 ## What's only tested
-The union, the layers, the shares, when they overflow, and the default region. The volumes are
-compared with a slow model that uses big integers, on random scenes in up to five dimensions. Other
-tests remove each box in turn, and expect the union to fall by its share. test/large.stet checks
-that the answers agree with each other on up to 50,000 boxes.
+- That grids of slabs aren't cut up, which would take far too long, and that 20,000 boxes in a
+  staircase or two in 300 dimensions fit in the stack. The times above are measured by hand.
+- Which box or axis a failure names, and its message.
 
-`measure` also checks on every call that it has no gap just when the union fills the region, and
-panics if the two disagree.
+Tests also check the proved answers by other means, in case a claim says the wrong thing. They
+compare the volumes with a slow model that uses big integers, on random scenes in up to five
+dimensions. On up to 50,000 boxes, test/large.stet checks that the answers agree with each other,
+and works out a sample of the shares by carving the other boxes away.
