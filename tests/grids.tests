@@ -1,6 +1,7 @@
 // Grids of plates with a few other boxes among them. Cut up into cells, they would take minutes, so
 // these tests also rely on the limit that `stet test` puts on a test's work.
 import boxunion { LabeledBox, Region, find_gap, measure, sole_shares, union_volume }
+import random
 
 const side = 1_000
 
@@ -36,4 +37,129 @@ test "tiles over a grid don't make the search for a gap cut the grid up" {
 
   expect find_gap(boxes, Region(List.filled(6, (0, side)))) is none
   expect measure(boxes).is_covered()
+}
+
+type Bounds = List<(Int, Int)>
+
+// A plate spans the space on every axis but its own.
+type Plate { axis: Int, from: Int, to: Int }
+
+type Grid { dimensions: Int, plates: List<Plate>, others: List<Bounds> }
+
+// Loose boxes lie anywhere. Tiles cover the space, so a search for a gap has to look everywhere.
+type Others = loose | tiles
+
+fn random_grid(seed: Int, others: Others) -> Grid {
+  var rng = random.new(seed)
+  dimensions = rng.between(3, 6)
+  thickest = rng.between(1, 8)
+  plates = List.filled_by(rng.between(600, 1_200), _ => {
+    from = rng.below(side)
+    Plate { axis: rng.below(dimensions), from, to: min(side, from + rng.between(1, thickest)) }
+  })
+
+  count = rng.between(4, 6)
+  Grid {
+    dimensions,
+    plates,
+    others: match others {
+      :loose => List.filled_by(count, _ => random_box(edit rng, dimensions))
+      :tiles => random_tiles(edit rng, dimensions, count)
+    },
+  }
+}
+
+fn random_box(edit rng: random.Rng, dimensions: Int) -> Bounds {
+  List.filled_by(dimensions, _ => {
+    from = rng.below(side)
+    (from, rng.between(from + 1, side))
+  })
+}
+
+// Starts with the whole space, and splits each tile in turn.
+fn random_tiles(edit rng: random.Rng, dimensions: Int, count: Int) -> List<Bounds> {
+  var tiles: List<Bounds> = [List.filled(dimensions, (0, side))]
+  for _ in 1..count {
+    var tile = tiles.remove(0)
+    axis = rng.below(dimensions)
+    (from, to) = tile[axis]
+    at = rng.between(from, to)
+    for half in [(from, at), (at, to)] {
+      tile[axis] = half
+      tiles.push(tile)
+    }
+  }
+
+  tiles
+}
+
+fn Grid.space(self) -> Bounds { List.filled(@dimensions, (0, side)) }
+
+// The other boxes come first, and then the plates.
+fn Grid.boxes(self) -> List<LabeledBox> {
+  @others.map(bounds => LabeledBox("other", bounds)) + @plates.map(plate => {
+    var bounds = @space()
+    bounds[plate.axis] = (plate.from, plate.to)
+    LabeledBox("plate", bounds)
+  })
+}
+
+fn Grid.without(self, index: Int) -> Grid {
+  var rest = copy self
+  if index < @others.size {
+    _ = rest.others.remove(index)
+  } else {
+    _ = rest.plates.remove(index - @others.size)
+  }
+
+  rest
+}
+
+// Works out the uncovered volume without dividing space, and calls nothing of the package's.
+fn Grid.volume_left(self) -> Int {
+  var is_bare = List.filled(@dimensions, List.filled(side, true))
+  for plate in @plates {
+    for at in plate.from..plate.to { is_bare[plate.axis][at] = false }
+  }
+
+  bare_volume(@space(), @others, is_bare)
+}
+
+// The volume of a block that has no plate and is in none of the boxes, by inclusion and exclusion.
+fn bare_volume(block: Bounds, boxes: [Bounds], is_bare: [List<Bool>]) -> Int {
+  if block.any(((from, to)) => from >= to) { return 0 }
+
+  box = boxes.first() else {
+    var volume = 1
+    for axis, (from, to) in block { volume *= is_bare[axis][from..to].count(bare => bare) }
+    return volume
+  }
+
+  common = List.filled_by(block.size, axis => {
+    (max(block[axis].0, box[axis].0), min(block[axis].1, box[axis].1))
+  })
+
+  bare_volume(block, boxes[1..], is_bare) - bare_volume(common, boxes[1..], is_bare)
+}
+
+test "every call measures any grid with a few other boxes, without cutting it up" (
+  seed: Int,
+  others: Others,
+) {
+  grid = random_grid(seed, others)
+  boxes = grid.boxes()
+  space = Region(grid.space())
+  left = grid.volume_left()
+
+  report = measure(boxes, space)
+  expect report.uncovered_volume() == left
+  expect union_volume(boxes, space) == space.volume() - left
+  expect (find_gap(boxes, space) is none) == (left == 0)
+
+  // This takes in the other boxes, and the first few plates.
+  shares = sole_shares(boxes, space)
+  expect shares == report.shares
+  for index in 0..10 {
+    expect shares[index].volume == grid.without(index).volume_left() - left
+  }
 }
