@@ -43,7 +43,8 @@ demo/main.stet checks a hall's bookings. Build it with `stet build demo/main.ste
 ## How it works
 It cuts space in two at the median face, one axis after another. Each cell discards the boxes that
 miss it, and factors out those that span it. Once every box that's left spans the cell on all axes
-but one, the axes are swept separately and their totals multiplied.
+but one, the axes are swept separately and their totals multiplied. Where such slabs form a grid
+around a few other boxes, the cuts follow just those others.
 
 The time grows steeply with the dimensions and with how deep the boxes pile up. Most of it goes to
 the layers, so use a narrower call if you don't need them. On one core:
@@ -91,8 +92,9 @@ another are in proved.stet.
 or `Region` field by field with invalid bounds, or `uncovered_volume()` with a negative `union`.
 
 ## What's only tested
-- That grids of slabs aren't cut up, which would take far too long, and that 20,000 boxes in a
-  staircase or two in 300 dimensions fit in the stack. The times above are measured by hand.
+- That no call cuts up a grid of slabs, even with a few other boxes in it, which would take far too
+  long. The times above are measured by hand.
+- That 20,000 boxes in a staircase, or two in 300 dimensions, fit in the stack.
 - Which box or axis a failure names, and its message.
 
 Tests also check the proved answers by other means, in case a claim says the wrong thing. They

@@ -58,3 +58,40 @@ pub fn at_median<T>(boxes: [T], cell: Region, start: Int, span_of: fn(T, Int) ->
 spec fn turn_of(axis: Int, start: Int, dimensions: Int) -> Int {
   if axis >= start { axis - start } else { axis - start + dimensions }
 }
+
+// In trials, a lower limit slowed down piles of boxes, whose search often ends at a slab.
+const most_stripes_per_box = 4
+
+// Whether the slabs form a grid around the cell's other boxes. A search then has to cut only at the
+// faces of those others, or it would divide each of their edges into all the grid's cells.
+//
+// A slab at one end of the cell makes no grid, as a cut along it leaves one half covered. And with
+// two axes there are only corners, which can't be divided.
+pub fn is_grid<T>(
+  boxes: [T],
+  cell: Region,
+  is_slab: fn(T) -> Bool,
+  span_of: fn(T, Int) -> Span?,
+) -> Bool {
+  if cell.dimensions() <= 2 { return false }
+
+  others = boxes.count(box => not is_slab(box))
+  most_stripes = most_stripes_per_box * others
+  if boxes.size - others <= most_stripes { return false }
+
+  // A stripe is a slab that reaches neither end of the cell.
+  var stripes = 0
+  for box in boxes {
+    if not is_slab(box) { continue }
+
+    for axis, side in cell.spans {
+      span = span_of(box, axis) else continue
+      if side.from < span.from and span.to < side.to {
+        stripes += 1
+        break
+      }
+    }
+  }
+
+  stripes > most_stripes
+}

@@ -154,8 +154,14 @@ fn Division.visit(edit self, first: Int, cover: Cover, start: Int) fails Overflo
 
   if @pieces[first..].all(piece => piece.is_slab()) { return @count_slabs(first, cover) }
 
-  // A cut along a slab only pays if it may leave a cell at the depth limit.
+  // A cut along a slab only pays if it may leave a cell at the depth limit, and never in a grid.
   cuts_slabs = cover.depth + (@pieces.size - first) >= @depth_limit
+    and not cuts.is_grid(
+      @pieces[first..],
+      @cell,
+      piece => piece.is_slab(),
+      (piece, axis) => @boxes.get(piece.box, axis),
+    )
   proof if @pieces[first..].first_where(piece => not piece.is_slab()) is some(piece) {
     has_a_face(@boxes.all[piece.box].spans, @cell.spans)
   }

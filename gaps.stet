@@ -35,11 +35,27 @@ pub fn search(boxes: [read Region], cell: Region, start: Int = 0) -> List<Int>? 
   corner = rest.spans.map(side => side.from)
   if not near.any(box => box.has(corner)) { return corner }
 
-  cut = cuts.at_median(near, rest, start, (box, axis) => box.spans[axis])
+  cut_along = boxes_to_cut_along(near, rest)
+  cut = cuts.at_median(cut_along, rest, start, (box, axis) => box.spans.get(axis))
   side = rest.spans[cut.axis]
   lower = rest.with_span(cut.axis, Span { from: side.from, to: cut.at })
   upper = rest.with_span(cut.axis, Span { from: cut.at, to: side.to })
   search(near, lower, cut.axis + 1) else search(near, upper, cut.axis + 1)
+}
+
+// Leaves out the slabs if they form a grid around other boxes.
+fn boxes_to_cut_along(boxes: [read Region], cell: Region) -> List<read Region> {
+  proved require every box in boxes { box.spans.size == cell.spans.size }
+
+  claim result.is_empty() == boxes.is_empty() and every box in result { boxes.has(box) }
+  claim never panics
+
+  if cuts.is_grid(boxes, cell, box => is_any_slab(box, cell), (box, axis) => box.spans.get(axis)) {
+    others = boxes.filter(box => not is_any_slab(box, cell))
+    if not others.is_empty() { return others }
+  }
+
+  copy boxes
 }
 
 // Raises each of the cell's lower bounds past the slabs that cover it. A slab spans the cell on all
@@ -99,4 +115,8 @@ fn trim_axis(boxes: [read Region], take cell: Region, axis: Int) -> Region {
 
 fn is_slab(box: Region, cell: Region, axis: Int) -> Bool {
   cell.dimensions().all_below(other => other == axis or box.spans[other].covers(cell.spans[other]))
+}
+
+fn is_any_slab(box: Region, cell: Region) -> Bool {
+  cell.dimensions().any_below(axis => is_slab(box, cell, axis))
 }
