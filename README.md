@@ -66,7 +66,8 @@ of spots (exact.stet and spots.stet), and use none of the measuring code to do s
   axes differ, and otherwise with `Overflow` just when the union is too large. `find_gap` fails only
   in the first case. All four end, and never panic unless the stack runs out.
 - With no region given, nothing that a box covers is left out. The report's region is the smallest
-  around the boxes that have any volume, and has no volume if none of them does.
+  around the boxes that have any volume, and has no volume if none of them does. It has as many axes
+  as the boxes, or just one if there are no boxes.
 - Removing a box lowers the union by exactly its share, with or without a region. The layers add up
   to the union, and `measure` has the same union and shares as the narrower calls.
 - A spot that `find_gap` or `measure` reports is inside the region and in no box. If they report

@@ -88,6 +88,7 @@ pub fn measure(boxes: [LabeledBox], within: Region? = none) -> Report
   claim if succeeds { are_layers_of(result.layers, boxes, within) }
   claim if succeeds { are_shares_of(result.shares, boxes, within) }
   claim if succeeds { is_right_about_gaps(result.gap, boxes, result.within) }
+  claim if succeeds { result.within.spans.size == scope_of(boxes, within).size }
   claim if succeeds and within is some(given) { result.within == given }
   claim if succeeds and within is none { is_smallest_around(result.within, boxes) }
   claim if succeeds { result.union == union_of(boxes, result.within) }
@@ -174,6 +175,7 @@ fn label_shares(boxes: [LabeledBox], volumes: [Int]) -> List<Share> {
 // Also checks that every box has that region's dimensions.
 fn region_to_measure(boxes: [LabeledBox], within: Region?) -> Region fails MixedDimensions {
   claim fails == are_mixed(boxes, within)
+  claim if succeeds { result.spans.size == scope_of(boxes, within).size }
   claim if succeeds {
     every box in boxes { box.bounds.spans.size == result.spans.size }
   }
