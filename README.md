@@ -47,7 +47,7 @@ but one, the axes are swept separately and their totals multiplied. Where such s
 around a few other boxes, the cuts follow just those others.
 
 The time grows steeply with the dimensions and with how deep the boxes pile up. Most of it goes to
-the layers, so use a narrower call if you don't need them. On one core:
+the layers, so a narrower call is usually much faster if you don't need them. On one core:
 
 | Boxes | `union_volume` | `measure` |
 |-|-:|-:|
