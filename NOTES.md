@@ -1,18 +1,7 @@
 # Notes
 
 ## Open questions
-- SPEC.md doesn't say where to look for an uncovered spot. The caller may name a region, and
-  otherwise it's the smallest box around all the boxes.
-- SPEC.md doesn't say how large a volume may be. It's an Int, so the most is 2^63 - 1.
-- Should `measure` refuse to run with no boxes and no region? It can't know the number of axes, so
-  it reports an empty region with one, and calls that covered. `report.within.has([0, 0])` then
-  panics, though it would work for any list of 2D boxes that isn't empty.
-- Should a `Report` be read-only? A caller can now build one or sort its shares in place, but can
-  also make it lie. With a `union` larger than the region, `uncovered_volume()` is negative, and
-  with `gap` set to none, `is_covered()` is true.
-- How many dimensions are "a few", and should a call have a limit on its work? There's none, and
-  nothing is refused. `measure` takes 25 s for 300 large boxes in 6D, and a minute for 100,000
-  crossing rods in 3D. `union_volume` takes 40 s for 1,000 tiles in 20D.
+None.
 
 ## Rules that must always hold
 1. Every volume is exact. One that's too large is reported, and never wraps or gets rounded.
@@ -22,8 +11,22 @@
 4. A region is declared covered only when no volume is left over.
 5. A spot that's reported as uncovered is inside the region, and in no box.
 6. Boxes that merely touch never count as overlapping.
+7. With no limit, each spot of the region whose depth is wanted lies in exactly one patch, and no
+   other spot lies in any. So the patches add up to the report's layers, shares and uncovered volume.
+8. A patch names exactly the boxes that cover it.
+9. A limited list of patches is the start of the full one, and says that patches were left out just
+   when some were.
 
 ## Other rules
+The owner has decided these five:
+- With no region given, the region is the smallest box around all the boxes.
+- A volume is an Int, so the largest is 2^63 - 1.
+- Measuring no boxes with no region succeeds. It reports an empty region with one axis, and calls
+  that covered.
+- A `Report`'s fields are public, though a caller who changes them can make it lie.
+- There's no limit on the number of dimensions, or on a call's work.
+
+Measuring:
 - A box with `from == to` on some axis is allowed. It covers nothing, has a share of 0, and doesn't
   stretch the default region.
 - A region with no volume counts as covered. That includes the default region when no box has any
@@ -31,3 +34,18 @@
 - Labels needn't be unique. Two boxes with one label are still two boxes, each with its own share.
 - The layers run from depth 1 to the deepest that occurs, and include those with no volume.
 - Which uncovered spot is reported isn't specified, but the same input always gives the same one.
+
+Listing patches:
+- A patch is a box-shaped part of the region, with some volume, whose spots are all covered by the
+  very same boxes. It names them by position and label, in the order of the caller's list.
+- Spots with the same boxes are joined along the first axis, as far as they go within the region.
+  Then, along each later axis in turn, neighboring pieces are joined if they have the same boxes and
+  the same bounds on every other axis. The pieces that result are the patches.
+- Patches are sorted by lowest corner, the first axis first. A limit keeps the first ones, each of
+  them whole, and a limit of 0 just asks whether there are any.
+- Both the least and the greatest depth are included.
+- A box with no volume is never named, and splits no patch. A region with no volume has no patches.
+- Listing never overflows, even where the union does.
+- A negative depth or limit, or a greatest depth below the least, is a failure that says which was
+  wrong. If several things are wrong, it names the first of these: the least depth, the greatest
+  depth, the limit, the numbers of axes.
