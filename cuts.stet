@@ -5,6 +5,14 @@ import ./region { Region, Span }
 
 pub data Cut { axis: Int, at: Int }
 
+pub fn Cut.halves(self, cell: Region) -> (Region, Region) {
+  side = cell.spans[@axis]
+  (
+    cell.with_span(@axis, Span { from: side.from, to: @at }),
+    cell.with_span(@axis, Span { from: @at, to: side.to }),
+  )
+}
+
 // The sum of a cell's sides, which each cut makes smaller.
 pub spec fn girth(cell: [Span]) -> Int { cell.sum(side => side.to - side.from) }
 

@@ -43,6 +43,22 @@ pub fn search(boxes: [read Region], cell: Region, start: Int = 0) -> List<Int>? 
   search(near, lower, cut.axis + 1) else search(near, upper, cut.axis + 1)
 }
 
+// Returns all that the boxes leave uncovered of the cell, in parts.
+// allow(deep-input): each cut halves the faces on its axis.
+pub fn list_all(boxes: [read Region], cell: Region, start: Int = 0) -> List<Region> {
+  rest = trim_slabs(boxes, cell)
+  if rest.is_empty() { return [] }
+
+  near = boxes.filter(box => box.overlaps(rest))
+  if near.is_empty() { return [rest] }
+  if near.any(box => box.covers(rest)) { return [] }
+
+  cut_along = boxes_to_cut_along(near, rest)
+  cut = cuts.at_median(cut_along, rest, start, (box, axis) => box.spans.get(axis))
+  (lower, upper) = cut.halves(rest)
+  list_all(near, lower, cut.axis + 1) + list_all(near, upper, cut.axis + 1)
+}
+
 // Leaves out the slabs if they form a grid around other boxes.
 fn boxes_to_cut_along(boxes: [read Region], cell: Region) -> List<read Region> {
   proved require every box in boxes { box.spans.size == cell.spans.size }

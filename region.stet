@@ -86,6 +86,16 @@ internal fn Region.with_span(take self, axis: Int, span: Span) -> Region {
   Region { spans }
 }
 
+// The part that two overlapping regions share.
+internal fn Region.clipped_to(take self, other: Region) -> Region {
+  var spans = @spans
+  for axis, side in other.spans {
+    spans[axis] = Span { from: max(spans[axis].from, side.from), to: min(spans[axis].to, side.to) }
+  }
+
+  Region { spans }
+}
+
 pub fn Region.volume(self) -> Int fails Overflow {
   claim if exact_volume(@spans) > Int.max_value() {
     fails

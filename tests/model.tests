@@ -1,17 +1,17 @@
 // A slow, plain model of the spec, which calls nothing of the package's but its constructors. It
 // slices space at every bound, and asks of each little cell which boxes cover it.
 import big { Integer }
-import boxunion { LabeledBox, Region }
+import boxunion { LabeledBox, Region, Span }
 import random
 
 pub data Scene { boxes: List<LabeledBox>, within: Region }
 
 // A part of the region that no bound passes through, and the positions of the boxes that cover it.
-pub data Cell { corner: List<Int>, volume: Integer, covering: List<Int> }
+pub data Cell { spans: List<Span>, volume: Integer, covering: List<Int> }
 
 pub fn Scene.cells(self) -> List<Cell> {
   everyone = List.filled_by(@boxes.size, index => index)
-  var cells: List<Cell> = [Cell { corner: [], volume: Integer.from_int(1), covering: everyone }]
+  var cells: List<Cell> = [Cell { spans: [], volume: Integer.from_int(1), covering: everyone }]
   for axis, side in @within.spans {
     var marks: List<Int> = [side.from, side.to]
     for box in @boxes {
@@ -23,7 +23,7 @@ pub fn Scene.cells(self) -> List<Cell> {
     marks.dedup()
 
     cells = cells.flat_map(cell => List.filled_by(marks.size - 1, at => Cell {
-      corner: cell.corner + [marks[at]],
+      spans: cell.spans + [Span { from: marks[at], to: marks[at + 1] }],
       volume: cell.volume.mul(Integer.from_int(marks[at + 1]).sub_int(marks[at])),
       covering: cell.covering.filter(index => {
         span = @boxes[index].bounds.spans[axis]
@@ -33,6 +33,41 @@ pub fn Scene.cells(self) -> List<Cell> {
   }
 
   cells
+}
+
+// A box-shaped part of the region, and the positions of the boxes that cover it.
+pub data Piece { spans: List<Span>, covering: List<Int> }
+
+pub fn Piece.corner(self) -> List<Int> { @spans.map(span => span.from) }
+
+// Returns the patches of every depth, in order. Along each axis in turn, it joins the neighbors
+// that have the same boxes, and the same bounds on every other axis.
+pub fn Scene.patches(self) -> List<Piece> {
+  var pieces = @cells().map(cell => Piece { spans: cell.spans, covering: cell.covering })
+  for axis in 0..@within.dimensions() {
+    rows = pieces.group_by(piece => {
+      (piece.covering, piece.spans[..axis] + piece.spans[axis + 1..])
+    })
+
+    pieces = []
+    for _, row in rows { pieces.append(joined(row, axis)) }
+  }
+
+  pieces.sorted_by(piece => piece.corner())
+}
+
+fn joined(row: [Piece], axis: Int) -> List<Piece> {
+  var runs = List<Piece>()
+  for piece in row.sorted_by(piece => piece.spans[axis].from) {
+    span = piece.spans[axis]
+    if edit runs.last() is some(run) and run.spans[axis].to == span.from {
+      run.spans[axis] = Span { from: run.spans[axis].from, to: span.to }
+    } else {
+      runs.push(piece)
+    }
+  }
+
+  runs
 }
 
 // Adds up the cells whose covering boxes pass a test. Returns none if that doesn't fit in an Int.
