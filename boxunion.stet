@@ -8,12 +8,14 @@ pub module
 
 part proofs/boxunion
 
+import ./box_tree { BoxTree }
 import ./division
 import ./exact {
   all_of_space, depth_at, exact_layer, exact_share, exact_union, has_no_room_to_spare, is_around,
   measure_alike, nothing_is_left_out, union_leaves_the_rest,
 }
 import ./gaps
+import ./listing { Depths }
 import ./region { exact_volume, is_inside }
 import ./spots { lists_every_spot, spots_of }
 
@@ -150,6 +152,59 @@ pub fn find_gap(boxes: [LabeledBox], within: Region) -> List<Int>? fails MixedDi
 
   check_dimensions(boxes, within.dimensions())
   gaps.search(bounds_of(boxes), within)
+}
+
+// A box, by its position in the caller's list and its label.
+pub data NamedBox { index: Int, label: Text }
+
+// A part of the region whose spots are all covered by just these boxes, which are in the order of
+// the caller's list.
+pub data Patch { bounds: Region, boxes: List<NamedBox> }
+
+pub data PatchList { patches: List<Patch> }
+
+// What's wrong with the depths or the limit that `list_patches` was given.
+pub type InvalidRequest = negative_least_depth | negative_greatest_depth | reversed_depths
+
+InvalidRequest is Shown {
+  fn text(self) -> Text {
+    match self {
+      :negative_least_depth => "the least depth is negative"
+      :negative_greatest_depth => "the greatest depth is negative"
+      :reversed_depths => "the greatest depth is below the least"
+    }
+  }
+}
+
+// Lists the places that from `least_depth` to `greatest_depth` boxes cover, both included. So 0 to
+// 0 lists what's free, and 2 upward lists the clashes.
+//
+// Spots with the same boxes are joined along the first axis, as far as they go. Then, along each
+// later axis in turn, pieces are joined if they have the same boxes and the same other bounds. The
+// patches are sorted by their lowest corners.
+pub fn list_patches(
+  boxes: [LabeledBox],
+  within: Region? = none,
+  least_depth: Int,
+  greatest_depth: Int? = none,
+) -> PatchList fails InvalidRequest | MixedDimensions {
+  wanted = Depths { least: least_depth, greatest: greatest_depth else Int.max_value() }
+  if wanted.least < 0 { fail InvalidRequest.negative_least_depth }
+  if wanted.greatest < 0 { fail InvalidRequest.negative_greatest_depth }
+  if wanted.greatest < wanted.least { fail InvalidRequest.reversed_depths }
+
+  space = region_to_measure(boxes, within)
+  regions = bounds_of(boxes)
+  tree = BoxTree(regions, space.dimensions())
+  found = listing.search(regions, tree, space, wanted)
+  PatchList {
+    patches: found.map(bounds => Patch { bounds, boxes: name_boxes(boxes, tree, bounds) }),
+  }
+}
+
+// A box that overlaps a patch covers all of it.
+fn name_boxes(boxes: [LabeledBox], tree: BoxTree, patch: Region) -> List<NamedBox> {
+  tree.overlapping(patch).sorted().map(index => NamedBox { index, label: boxes[index].label })
 }
 
 fn bounds_of(boxes: [LabeledBox]) -> List<read Region> {

@@ -86,6 +86,9 @@ internal fn Region.with_span(take self, axis: Int, span: Span) -> Region {
   Region { spans }
 }
 
+// The lowest corner.
+internal fn Region.corner(self) -> List<Int> { @spans.map(span => span.from) }
+
 // The part that two overlapping regions share.
 internal fn Region.clipped_to(take self, other: Region) -> Region {
   var spans = @spans

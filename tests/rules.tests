@@ -1,5 +1,7 @@
 // The rules in NOTES.md, tried on random scenes.
-import boxunion { Overflow, find_gap, measure, sole_shares, union_volume }
+import boxunion {
+  NamedBox, Overflow, Patch, Region, find_gap, list_patches, measure, sole_shares, union_volume,
+}
 import ./model { Scale, random_scene, volume_where }
 
 test "every volume is the model's, and overflows just when the union does" (
@@ -85,6 +87,37 @@ test "the default region has all of every box, and no room to spare" (seed: Int)
   for axis, side in within.spans {
     expect side.from == solid.map(box => box.bounds.spans[axis].from).min()
     expect side.to == solid.map(box => box.bounds.spans[axis].to).max()
+  }
+}
+
+type Depth = Int where 0 <= it <= 4
+
+test "the patches are the model's" (seed: Int, scale: Scale, least: Depth, more: Depth?) {
+  scene = random_scene(seed, scale)
+  greatest = more.map(extra => least + extra)
+  expected = scene.patches()
+    .filter(piece => least <= piece.covering.size <= (greatest else scene.boxes.size))
+    .map(piece => Patch {
+      bounds: Region { spans: piece.spans },
+      boxes: piece.covering.map(index => NamedBox { index, label: scene.boxes[index].label }),
+    })
+
+  expect list_patches(scene.boxes, scene.within, least, greatest).patches == expected
+}
+
+fn total_volume(patches: [Patch]) -> Int { patches.sum(patch => patch.bounds.volume()) }
+
+test "the patches add up to the report's layers, shares and uncovered volume" (seed: Int) {
+  boxes = random_scene(seed, :crowded).boxes
+  report = measure(boxes)
+  expect total_volume(list_patches(boxes, none, 0, 0).patches) == report.uncovered_volume()
+  for layer in report.layers {
+    expect total_volume(list_patches(boxes, none, layer.depth, layer.depth).patches) == layer.volume
+  }
+
+  alone = list_patches(boxes, none, 1, 1).patches
+  for index, share in report.shares {
+    expect total_volume(alone.filter(patch => patch.boxes[0].index == index)) == share.volume
   }
 }
 
