@@ -161,10 +161,18 @@ pub data NamedBox { index: Int, label: Text }
 // the caller's list.
 pub data Patch { bounds: Region, boxes: List<NamedBox> }
 
-pub data PatchList { patches: List<Patch> }
+pub data PatchList {
+  patches: List<Patch>,
+  // Whether the limit left any out.
+  has_more: Bool,
+}
 
 // What's wrong with the depths or the limit that `list_patches` was given.
-pub type InvalidRequest = negative_least_depth | negative_greatest_depth | reversed_depths
+pub type InvalidRequest =
+  | negative_least_depth
+  | negative_greatest_depth
+  | reversed_depths
+  | negative_limit
 
 InvalidRequest is Shown {
   fn text(self) -> Text {
@@ -172,6 +180,7 @@ InvalidRequest is Shown {
       :negative_least_depth => "the least depth is negative"
       :negative_greatest_depth => "the greatest depth is negative"
       :reversed_depths => "the greatest depth is below the least"
+      :negative_limit => "the limit is negative"
     }
   }
 }
@@ -181,24 +190,31 @@ InvalidRequest is Shown {
 //
 // Spots with the same boxes are joined along the first axis, as far as they go. Then, along each
 // later axis in turn, pieces are joined if they have the same boxes and the same other bounds. The
-// patches are sorted by their lowest corners.
+// patches are sorted by their lowest corners. A limit keeps the first ones, and spares the work of
+// finding the rest.
 pub fn list_patches(
   boxes: [LabeledBox],
   within: Region? = none,
   least_depth: Int,
   greatest_depth: Int? = none,
+  limit: Int? = none,
 ) -> PatchList fails InvalidRequest | MixedDimensions {
   wanted = Depths { least: least_depth, greatest: greatest_depth else Int.max_value() }
   if wanted.least < 0 { fail InvalidRequest.negative_least_depth }
   if wanted.greatest < 0 { fail InvalidRequest.negative_greatest_depth }
   if wanted.greatest < wanted.least { fail InvalidRequest.reversed_depths }
 
+  most = limit else Int.max_value()
+  if most < 0 { fail InvalidRequest.negative_limit }
+
   space = region_to_measure(boxes, within)
   regions = bounds_of(boxes)
   tree = BoxTree(regions, space.dimensions())
-  found = listing.search(regions, tree, space, wanted)
+  found = listing.search(regions, tree, space, wanted, most)
   PatchList {
-    patches: found.map(bounds => Patch { bounds, boxes: name_boxes(boxes, tree, bounds) }),
+    patches: found.first_items(most)
+      .map(bounds => Patch { bounds, boxes: name_boxes(boxes, tree, bounds) }),
+    has_more: found.size > most,
   }
 }
 

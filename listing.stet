@@ -7,6 +7,7 @@ import ./box_tree { BoxTree }
 import ./cuts { Cut }
 import ./growth
 import ./region { Region }
+import ./shortlist { Shortlist }
 
 // Both ends are included.
 pub data Depths { least: Int, greatest: Int }
@@ -25,9 +26,16 @@ type Cell {
   turn: Int,
 }
 
-// Returns the bounds of the patches, in order. `tree` has to hold the boxes.
-pub fn search(boxes: [read Region], tree: BoxTree, within: Region, wanted: Depths) -> List<Region> {
-  var found = List<Region>()
+// Returns the bounds of the patches, in order. Where there are more than `limit`, it returns the
+// first `limit` of them and then at least one of the others. `tree` has to hold the boxes.
+pub fn search(
+  boxes: [read Region],
+  tree: BoxTree,
+  within: Region,
+  wanted: Depths,
+  limit: Int,
+) -> List<Region> {
+  var found = List<Region>(), shortlist = Shortlist(limit)
   if within.is_empty() { return found }
 
   // This isn't a recursion, as a patch that's found in a cell may call for yet another cut, and
@@ -45,20 +53,21 @@ pub fn search(boxes: [read Region], tree: BoxTree, within: Region, wanted: Depth
   var stack: List<Cell> = [everything.part(within, boxes, 0)]
   while stack.pop() is some(popped) {
     var cell = popped
-    if not cell.may_have(wanted) { continue }
+    corner = cell.bounds.corner()
+    if shortlist.rules_out(corner) or not cell.may_have(wanted) { continue }
 
     cell.catch_up(found)
     if cell.partial.is_empty() {
-      corner = cell.bounds.corner()
       if not cell.patches.any(patch => found[patch].has(corner)) {
         found.push(growth.grow(corner, boxes, tree, within))
+        shortlist.add(corner)
         cell.catch_up(found)
       }
 
       if cell.patches.any(patch => found[patch].covers(cell.bounds)) { continue }
     }
 
-    cut = cell.choose_cut(boxes, found)
+    cut = shortlist.cut_through(cell.bounds) else cell.choose_cut(boxes, found)
     (lower, upper) = cut.halves(cell.bounds)
     stack.push(cell.part(upper, boxes, cut.axis + 1))
     stack.push(cell.part(lower, boxes, cut.axis + 1))

@@ -17,12 +17,16 @@ fn bookings() -> List<LabeledBox> {
   ]
 }
 
+// A last line of dots says that some patches were left out.
 fn lines(list: PatchList) -> List<Text> {
-  list.patches.map(patch => {
+  var shown = list.patches.map(patch => {
     bounds = patch.bounds.spans.map(span => "{span.from}..{span.to}").join(" x ")
     names = patch.boxes.map(box => "{box.index} {box.label}").join(", ")
     if names.is_empty() { bounds } else { "{bounds}: {names}" }
   })
+
+  if list.has_more { shown.push("...") }
+  shown
 }
 
 const clashes: List<Text> = [
@@ -48,6 +52,13 @@ test "the hall's free and singly booked stretches are joined in time first" {
     "14..15 x 2..3: 2 yoga",
     "15..17 x 1..2: 1 chess",
   ]
+}
+
+test "a limit keeps the first patches, and says whether it left any out" {
+  expect lines(list_patches(bookings(), hall(), 2, limit: 2)) == clashes[..2] + ["..."]
+  expect lines(list_patches(bookings(), hall(), 2, limit: each(5, most))) == clashes
+  expect lines(list_patches(bookings(), hall(), 3, limit: 0)) == ["..."]
+  expect lines(list_patches(bookings(), hall(), 4, limit: 0)) == []
 }
 
 test "the space around a cube is six patches" {
@@ -102,23 +113,25 @@ test "a patch can reach the least and the largest Int" {
     "{most - 1}..{most} x {least}..{least + 1}: 0 corner",
   ]
 
-  expect list_patches([corner], space, most).patches.is_empty()
+  expect lines(list_patches([corner], space, most)) == []
 }
 
 test "with no boxes, a region with some volume is the one patch" {
   expect lines(list_patches([], Region([(0, 4), (0, 4)]), 0)) == ["0..4 x 0..4"]
-  expect list_patches([], Region([(0, 4), (2, 2)]), 0).patches.is_empty()
-  expect list_patches([], least_depth: 0).patches.is_empty()
+  expect lines(list_patches([], Region([(0, 4), (2, 2)]), 0)) == []
+  expect lines(list_patches([], least_depth: 0)) == []
 }
 
 test "a request that makes no sense fails, and says what's wrong" {
   expect list_patches(bookings(), hall(), -1) fails InvalidRequest.negative_least_depth
   expect list_patches(bookings(), hall(), 0, -1) fails InvalidRequest.negative_greatest_depth
   expect list_patches(bookings(), hall(), 2, 1) fails InvalidRequest.reversed_depths
+  expect list_patches(bookings(), hall(), 0, limit: -1) fails InvalidRequest.negative_limit
   expect InvalidRequest.all.map(problem => "{problem}") == [
     "the least depth is negative",
     "the greatest depth is negative",
     "the greatest depth is below the least",
+    "the limit is negative",
   ]
 }
 

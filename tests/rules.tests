@@ -1,6 +1,7 @@
 // The rules in NOTES.md, tried on random scenes.
 import boxunion {
-  NamedBox, Overflow, Patch, Region, find_gap, list_patches, measure, sole_shares, union_volume,
+  NamedBox, Overflow, Patch, PatchList, Region, find_gap, list_patches, measure, sole_shares,
+  union_volume,
 }
 import ./model { Scale, random_scene, volume_where }
 
@@ -92,7 +93,12 @@ test "the default region has all of every box, and no room to spare" (seed: Int)
 
 type Depth = Int where 0 <= it <= 4
 
-test "the patches are the model's" (seed: Int, scale: Scale, least: Depth, more: Depth?) {
+test "the patches are the model's, and a limit keeps the first of them" (
+  seed: Int,
+  scale: Scale,
+  least: Depth,
+  more: Depth?,
+) {
   scene = random_scene(seed, scale)
   greatest = more.map(extra => least + extra)
   expected = scene.patches()
@@ -102,7 +108,12 @@ test "the patches are the model's" (seed: Int, scale: Scale, least: Depth, more:
       boxes: piece.covering.map(index => NamedBox { index, label: scene.boxes[index].label }),
     })
 
-  expect list_patches(scene.boxes, scene.within, least, greatest).patches == expected
+  expect list_patches(scene.boxes, scene.within, least, greatest)
+    == PatchList { patches: expected, has_more: false }
+  for limit in [0, 1, 2, 5, expected.size / 2, max(expected.size - 1, 0), expected.size] {
+    expect list_patches(scene.boxes, scene.within, least, greatest, limit)
+      == PatchList { patches: expected.first_items(limit), has_more: expected.size > limit }
+  }
 }
 
 fn total_volume(patches: [Patch]) -> Int { patches.sum(patch => patch.bounds.volume()) }
