@@ -60,7 +60,7 @@ pub fn list_all(boxes: [read Region], cell: Region, start: Int = 0) -> List<Regi
 }
 
 // Leaves out the slabs if they form a grid around other boxes.
-fn boxes_to_cut_along(boxes: [read Region], cell: Region) -> List<read Region> {
+pub fn boxes_to_cut_along(boxes: [read Region], cell: Region) -> List<read Region> {
   proved require every box in boxes { box.spans.size == cell.spans.size }
 
   claim result.is_empty() == boxes.is_empty() and every box in result { boxes.has(box) }

@@ -49,25 +49,25 @@ fn with_margin(span: Span, side: Span) -> Span {
 fn is_piece(piece: Region, axes: Int, frame: Region, others: [read Region]) -> Bool {
   if others.any(box => box.overlaps(piece)) { return false }
 
-  // These cover the places where the axes so far don't give the piece's bounds.
+  // These cover the places where the axes so far don't give the piece's bounds. Joining along one
+  // more axis gives its span wherever there's no misfit in that span, and there's one just beyond
+  // each of its ends. Beyond the frame, everything is a misfit.
   var misfits = others.map(box => copy box)
   for axis in 0..axes {
-    misfits = misfits_after(misfits, axis, piece.spans[axis], frame)
+    (span, side) = (piece.spans[axis], frame.spans[axis])
+    before: List<read Region> = misfits.map(misfit => misfit)
+    var after = misfits.filter(misfit => misfit.spans[axis].overlaps(span))
+    for margin in [Span { from: side.from, to: span.from }, Span { from: span.to, to: side.to }] {
+      // One gap beside the piece itself settles it, and there may be far too many to list.
+      if gaps.search(before, (copy piece).with_span(axis, margin)) is not none { return false }
+
+      after.append(gaps.list_all(before, (copy frame).with_span(axis, margin)))
+    }
+
+    for edit misfit in after { misfit.spans[axis] = side }
+
+    misfits = after
   }
 
   misfits.is_empty()
-}
-
-// Joining along one more axis gives `span` wherever there's no misfit in the span, and there's one
-// just beyond each of its ends. Beyond the frame, everything is a misfit.
-fn misfits_after(misfits: [Region], axis: Int, span: Span, frame: Region) -> List<Region> {
-  side = frame.spans[axis]
-  var after = misfits.filter(misfit => misfit.spans[axis].overlaps(span))
-  for margin in [Span { from: side.from, to: span.from }, Span { from: span.to, to: side.to }] {
-    after.append(gaps.list_all(misfits.map(misfit => misfit), frame.with_span(axis, margin)))
-  }
-
-  for edit misfit in after { misfit.spans[axis] = side }
-
-  after
 }

@@ -5,9 +5,11 @@
 
 import ./box_tree { BoxTree }
 import ./cuts { Cut }
+import ./gaps
 import ./growth
 import ./region { Region }
 import ./shortlist { Shortlist }
+import ./slabs { Slabs }
 
 // Both ends are included.
 pub data Depths { least: Int, greatest: Int }
@@ -54,7 +56,7 @@ pub fn search(
   while stack.pop() is some(popped) {
     var cell = popped
     corner = cell.bounds.corner()
-    if shortlist.rules_out(corner) or not cell.may_have(wanted) { continue }
+    if shortlist.rules_out(corner) or not cell.may_have(wanted, boxes) { continue }
 
     cell.catch_up(found)
     if cell.partial.is_empty() {
@@ -98,9 +100,41 @@ fn Cell.catch_up(edit self, found: [Region]) {
   @patches_seen = found.size
 }
 
-// This is exact if no box covers only a part of the cell.
-fn Cell.may_have(self, wanted: Depths) -> Bool {
-  @depth <= wanted.greatest and @depth + @partial.size >= wanted.least
+// Whether a spot of the cell might have a wanted depth. This is exact if every box that covers only
+// a part of the cell is a slab, so a grid of slabs that has no such spot is never cut up.
+fn Cell.may_have(self, wanted: Depths, boxes: [read Region]) -> Bool {
+  (least, greatest) = (wanted.least - @depth, wanted.greatest - @depth)
+  if greatest < 0 or least > @partial.size { return false }
+  if least <= 0 and greatest >= @partial.size { return true }
+
+  var slabs = Slabs(@bounds.dimensions()), others = 0
+  for box in @partial {
+    if slab_axis(boxes[box], @bounds) is some(axis) {
+      slabs.add(box, axis, boxes[box].spans[axis].clipped_to(@bounds.spans[axis]))
+    } else {
+      others += 1
+    }
+  }
+
+  // Depths from here on are all wanted, or else none of them is.
+  depth_limit = if greatest >= @partial.size { least } else { greatest + 1 }
+  slabs.measure(@bounds, depth_limit)
+  slabs.volumes.size.any_below(depth => {
+    slabs.volumes[depth] > 0 and least <= depth + others and depth <= greatest
+  })
+}
+
+// Returns the axis on which the box falls short of spanning the cell, if there's just one.
+fn slab_axis(box: Region, cell: Region) -> Int? {
+  var short: Int? = none
+  for axis, side in cell.spans {
+    if box.spans[axis].covers(side) { continue }
+    if short is not none { return none }
+
+    short = axis
+  }
+
+  short
 }
 
 // A cell whose spots all have the same boxes can still be in several patches.
@@ -109,5 +143,6 @@ fn Cell.choose_cut(self, boxes: [read Region], found: [Region]) -> Cut {
     return cuts.at_median(@patches, @bounds, @turn, (patch, axis) => found[patch].spans.get(axis))
   }
 
-  cuts.at_median(@partial, @bounds, @turn, (box, axis) => boxes[box].spans.get(axis))
+  cut_along = gaps.boxes_to_cut_along(@partial.map(box => boxes[box]), @bounds)
+  cuts.at_median(cut_along, @bounds, @turn, (box, axis) => box.spans.get(axis))
 }

@@ -32,6 +32,11 @@ pub fn Span.overlaps(self, other: Span) -> Bool { max(@from, other.from) < min(@
 
 internal fn Span.covers(self, other: Span) -> Bool { @from <= other.from and other.to <= @to }
 
+// The part that two overlapping spans share.
+internal fn Span.clipped_to(self, other: Span) -> Span {
+  Span { from: max(@from, other.from), to: min(@to, other.to) }
+}
+
 // Makes a region from a (from, to) pair for each axis.
 pub fn Region.new(bounds: [(Int, Int)]) -> Region fails InvalidBounds {
   claim fails == (bounds.is_empty() or bounds.any(((from, to)) => from > to))
@@ -90,13 +95,8 @@ internal fn Region.with_span(take self, axis: Int, span: Span) -> Region {
 internal fn Region.corner(self) -> List<Int> { @spans.map(span => span.from) }
 
 // The part that two overlapping regions share.
-internal fn Region.clipped_to(take self, other: Region) -> Region {
-  var spans = @spans
-  for axis, side in other.spans {
-    spans[axis] = Span { from: max(spans[axis].from, side.from), to: min(spans[axis].to, side.to) }
-  }
-
-  Region { spans }
+internal fn Region.clipped_to(self, other: Region) -> Region {
+  Region { spans: List.filled_by(@spans.size, axis => @spans[axis].clipped_to(other.spans[axis])) }
 }
 
 pub fn Region.volume(self) -> Int fails Overflow {

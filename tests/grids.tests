@@ -1,6 +1,6 @@
 // Grids of plates with a few other boxes among them. Cut up into cells, they would take minutes, so
 // these tests also rely on the limit that `stet test` puts on a test's work.
-import boxunion { LabeledBox, Region, find_gap, measure, sole_shares, union_volume }
+import boxunion { LabeledBox, Region, find_gap, list_patches, measure, sole_shares, union_volume }
 import random
 
 const side = 1_000
@@ -37,6 +37,24 @@ test "tiles over a grid don't make the search for a gap cut the grid up" {
 
   expect find_gap(boxes, Region(List.filled(6, (0, side)))) is none
   expect measure(boxes).is_covered()
+}
+
+test "a grid isn't cut up to look for a depth that it doesn't have" {
+  expect list_patches(even_grid(6), least_depth: 7).patches.is_empty()
+
+  // Plates that come in pairs leave out the odd depths.
+  expect list_patches(even_grid(6) + even_grid(6), none, 3, 3).patches.is_empty()
+}
+
+test "a grid that's seen end on isn't cut up to grow the patch in front of it" {
+  wall = even_grid(5).map(plate => LabeledBox {
+    ..plate,
+    bounds: Region { spans: Region([(1, 2)]).spans + plate.bounds.spans },
+  })
+
+  free = list_patches(wall, Region(List.filled(6, (0, side))), 0, 0, limit: 1)
+  expect free.patches.map(patch => patch.bounds)
+    == [Region([(0, 1), (0, side), (0, side), (0, side), (0, side), (0, 1)])]
 }
 
 type Bounds = List<(Int, Int)>
@@ -155,6 +173,7 @@ test "every call measures any grid with a few other boxes, without cutting it up
   expect report.uncovered_volume() == left
   expect union_volume(boxes, space) == space.volume() - left
   expect (find_gap(boxes, space) is none) == (left == 0)
+  expect list_patches(boxes, space, 0, 0, limit: 0).has_more == (left > 0)
 
   // This takes in the other boxes, and the first few plates.
   shares = sole_shares(boxes, space)
