@@ -1,7 +1,7 @@
 # boxunion
 A Stet package that measures overlapping boxes with integer bounds, in a few dimensions. It
 gives the exact volume of their union, the volume at each depth, what each box covers alone, and an
-uncovered spot if there is one.
+uncovered spot if there is one. It also lists where space is free, and where boxes clash.
 
 Add it to a program with `stet add PATH/TO/boxunion local/boxunion`, and then:
 
@@ -28,17 +28,52 @@ demo/main.stet checks a hall's bookings. Build it with `stet build demo/main.ste
 | `union_volume(boxes, within)` | Just the union's volume |
 | `sole_shares(boxes, within)` | Just what each box covers alone, in the order of the boxes |
 | `find_gap(boxes, within)` | Just an uncovered spot, or none if the region is covered |
+| `list_patches(boxes, within, least_depth, greatest_depth, limit)` | The places at those depths as `patches`, and `has_more` if the limit left any out |
 | `box.bounds.volume()`, `.has(spot)`, `.overlaps(other)` | Facts about one box or region. The spot or other region must have as many axes |
 
 - A box includes `from` but not `to`, so boxes that merely touch don't overlap. A spot is a unit
   cube, named by its lowest corner.
-- Whatever is outside `within` is ignored. The first three calls can do without it, and then use
-  the smallest box around all the boxes.
+- Whatever is outside `within` is ignored. Every call but `find_gap` can do without it, and then
+  uses the smallest box around all the boxes.
 - Bounds can be any Ints. A call fails with `Overflow` just when the union is more than 2^63 - 1,
-  however large the region is. `find_gap` never overflows, and `uncovered_volume()` does when its
-  own answer is too large.
+  however large the region is. `find_gap` and `list_patches` never overflow, and
+  `uncovered_volume()` does when its own answer is too large.
 - Making a box or region fails with `InvalidBounds` if it has no axes, or a `from` beyond its `to`.
   A call fails with `MixedDimensions` if the boxes and region differ in their number of axes.
+
+## Listing what's free, and what clashes
+A patch is a box-shaped part of the region whose spots are all covered by the very same boxes. Its
+depth is the number of those boxes.
+
+```stet
+import local/boxunion { LabeledBox, Region, list_patches }
+
+fn main() {
+  // The axes are the hour and the bay.
+  hall = Region([(9, 17), (0, 4)])
+  bookings = [LabeledBox("choir", [(9, 12), (0, 4)]), LabeledBox("yoga", [(11, 15), (1, 4)])]
+
+  for clash in list_patches(bookings, hall, least_depth: 2).patches {
+    hours = clash.bounds.spans[0]
+    names = clash.boxes.map(box => "{box.index} {box.label}").join(", ")
+    Console.print("{hours.from} to {hours.to}: {names}")  // 11 to 12: 0 choir, 1 yoga
+  }
+
+  free = list_patches(bookings, hall, least_depth: 0, greatest_depth: 0, limit: 1)
+  for patch in free.patches { Console.print("{patch.bounds.volume()} free") }  // 5 free
+  if free.has_more { Console.print("and more") }
+}
+```
+
+- Both depths are included. Only `boxes` and `least_depth` have to be given.
+- Spots are joined along the first axis as far as they go, so with time first, a bay's free stretch
+  is never split. Then, along each later axis in turn, neighboring pieces are joined if they have
+  the same boxes and the same bounds on every other axis.
+- Patches are sorted by lowest corner: by the first axis, then the second, and so on.
+- A full list can be enormous. A limit keeps the first patches and spares the work of finding the
+  rest, and a limit of 0 just asks whether there are any.
+- A negative depth or limit, or a greatest depth below the least, fails with an `InvalidRequest`
+  that says which was wrong.
 
 ## How it works
 It cuts space in two at the median face, one axis after another. Each cell discards the boxes that
@@ -55,6 +90,15 @@ the layers, so a narrower call is usually much faster if you don't need them. On
 | 50,000 large ones in 2D | 0.06 s | 3 s |
 | 10,000 large ones in 3D | 0.2 s | 12 s |
 | 2,000 trade-offs in 4D, all from the origin | 0.2 s | 18 s |
+
+`list_patches` cuts space in the same way, and skips the cells that have no wanted depth or come
+after the limit. Where it meets a new patch, it grows it whole from its lowest corner.
+
+| Boxes | What's listed | Time |
+|-|-|-:|
+| 200,000 bookings in 200 bays | All that's free, or all the clashes | 0.5 to 1.5 s |
+| 200 large ones in 6D | The first ten free patches, or clashes | 0.01 s |
+| 100,000 small ones in 3D | All that's free, which is a million patches | 40 s |
 
 ## What's proved
 These hold for any boxes, in any number of dimensions. The claims define a volume as a plain count

@@ -1,5 +1,5 @@
 // Checks a day's bookings of a hall. The first axis is the hour, and the second is the hall's bays.
-import boxunion { LabeledBox, Region, measure }
+import boxunion { LabeledBox, Patch, Region, list_patches, measure }
 
 fn main() {
   opening_hours = Region([(9, 17), (0, 4)])
@@ -25,4 +25,21 @@ fn main() {
   } else {
     Console.print("The hall is full")
   }
+
+  Console.print("Clashes:")
+  for patch in list_patches(bookings, opening_hours, least_depth: 2).patches {
+    Console.print("  {when_and_where(patch)}: {patch.boxes.map(box => box.label).join(", ")}")
+  }
+
+  Console.print("Free:")
+  for patch in list_patches(bookings, opening_hours, least_depth: 0, greatest_depth: 0).patches {
+    Console.print("  {when_and_where(patch)}")
+  }
+}
+
+fn when_and_where(patch: Patch) -> Text {
+  (hours, bays) = (patch.bounds.spans[0], patch.bounds.spans[1])
+  last_bay = bays.to - 1
+  place = if bays.from == last_bay { "bay {last_bay}" } else { "bays {bays.from} to {last_bay}" }
+  "{hours.from}:00 to {hours.to}:00 in {place}"
 }

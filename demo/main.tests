@@ -14,5 +14,13 @@ test "the demo reports on the hall" {
     "Canceling yoga would free 5",
     "Canceling quiz would free 0",
     "Bay 2 is free at 15:00",
+    "Clashes:",
+    "  11:00 to 12:00 in bays 1 to 3: choir, yoga",
+    "  12:00 to 13:00 in bay 1: chess, yoga",
+    "  13:00 to 14:00 in bay 1: chess, yoga, quiz",
+    "  13:00 to 14:00 in bay 2: yoga, quiz",
+    "  14:00 to 15:00 in bay 1: chess, yoga",
+    "Free:",
+    "  15:00 to 17:00 in bays 2 to 3",
   ]
 }
