@@ -1,47 +1,83 @@
 // Finds the boxes near a place without looking at all the others.
 
+part proofs/box_tree
+
 import sorted
 import ./region { Region, Span }
+import ./spots { is_part_of, meets }
 
-// A box, and its position in the caller's list.
-pub data Entry { index: Int, bounds: Region }
+pub type BoxTree { pub readonly boxes: [read Region], root: Node }
+  claim every box in @boxes { box.spans.size == @root.hull.spans.size }
+  claim @root.is_sound(@boxes)
+  claim is_permutation(@root.indexes(), range_list(0, @boxes.size))
 
-// The hull is a region around all the tree's boxes. A search skips a tree whose hull it misses.
-pub type BoxTree { hull: Region, contents: Contents }
+// The hull is a region around all the node's boxes. A search skips a node whose hull it misses.
+type Node { hull: Region, contents: Contents }
 
-type Contents = leaf(List<Entry>) | fork(BoxTree, BoxTree)
+// A leaf has the positions of its boxes.
+type Contents = leaf(List<Int>) | fork(Node, Node)
 
 const leaf_size = 8
 
-// Every box needs `dimensions` axes.
+pub spec fn BoxTree.dimensions(self) -> Int { @root.hull.spans.size }
+
 pub fn BoxTree.new(boxes: [read Region], dimensions: Int) -> BoxTree {
-  var entries = List.filled_by(boxes.size, index => Entry { index, bounds: boxes[index] })
-  build(edit entries, dimensions, 0)
+  proved require 0 < dimensions <= 1 << 48, every box in boxes { box.spans.size == dimensions }
+
+  claim result.boxes == boxes and result.dimensions() == dimensions
+
+  everyone = List.filled_by(boxes.size, index => index)
+  prove everyone == range_list(0, boxes.size)
+  BoxTree { boxes, root: build(everyone, boxes, dimensions, 0) }
 }
 
 // Halves the boxes on one axis after another.
 // allow(deep-input): each level has half of the boxes.
-fn build(edit entries: [Entry], dimensions: Int, axis: Int) -> BoxTree {
-  if entries.size <= leaf_size {
-    var hull = entries.first()?.bounds
-      else Region { spans: List.filled(dimensions, Span { from: 0, to: 0 }) }
+fn build(take indexes: List<Int>, boxes: [read Region], dimensions: Int, axis: Size) -> Node {
+  proved require axis < dimensions <= 1 << 48
+  proved require every box in boxes { box.spans.size == dimensions }
+  proved require every index in indexes { 0 <= index < boxes.size }
 
-    for entry in entries { hull = around(hull, entry.bounds) }
-    return BoxTree { hull, contents: :leaf(copy entries) }
+  claim result.is_sound(boxes) and result.hull.spans.size == dimensions
+  claim is_permutation(result.indexes(), old indexes)
+  claim never panics except ["deep recursion"]
+  claim terminates
+  decreases indexes.size
+
+  if indexes.size <= leaf_size {
+    var hull = Region { spans: List.filled(dimensions, Span { from: 0, to: 0 }) }
+    for at, index in indexes {
+      invariant hull.spans.size == dimensions
+      invariant every other in indexes[..at] { is_part_of(boxes[other].spans, hull.spans) }
+
+      hull = if at == 0 { boxes[index] } else { around(hull, boxes[index]) }
+    }
+
+    return Node { hull, contents: :leaf(indexes) }
   }
 
-  middle = entries.size / 2
-  sorted.select_nth(edit entries, middle, (a, b) => is_lower(a.bounds, b.bounds, axis))
-  lower = build(edit entries[..middle], dimensions, (axis + 1) % dimensions)
-  upper = build(edit entries[middle..], dimensions, (axis + 1) % dimensions)
-  BoxTree { hull: around(lower.hull, upper.hull), contents: :fork(lower, upper) }
+  middle = indexes.size / 2
+  sorted.select_nth(edit indexes, middle, (a, b) => is_lower(a, b, boxes, axis))
+  spec halved = indexes
+  proof permutation_all(halved, old indexes, index => 0 <= index < boxes.size)
+  higher = indexes.split_off(middle)
+  prove halved == indexes + higher
+  lower = build(indexes, boxes, dimensions, (axis + 1) % dimensions)
+  upper = build(higher, boxes, dimensions, (axis + 1) % dimensions)
+  prove is_permutation(lower.indexes() + upper.indexes(), halved)
+  Node { hull: around(lower.hull, upper.hull), contents: :fork(lower, upper) }
 }
 
-// Ties go to the next axis, or the halves of a row of boxes would each reach along all of it.
-fn is_lower(a: Region, b: Region, start: Int) -> Bool {
-  for turn in 0..a.dimensions() {
-    axis = (start + turn) % a.dimensions()
-    (mine, other) = (a.spans[axis], b.spans[axis])
+// Ties go to the next axis, or the halves of a row of boxes would each reach along all of it. The
+// prover can't tell that `select_nth` only compares its own items, so this takes any positions.
+fn is_lower(a: Int, b: Int, boxes: [read Region], start: Size) -> Bool {
+  claim never panics
+
+  box = boxes.get(a) else return false
+  for turn in 0..box.dimensions() {
+    axis = (start + turn) % box.dimensions()
+    mine = box.spans[axis]
+    other = boxes.get(b)?.spans.get(axis) else return false
     if mine != other { return (mine.from, mine.to) < (other.from, other.to) }
   }
 
@@ -49,6 +85,10 @@ fn is_lower(a: Region, b: Region, start: Int) -> Bool {
 }
 
 fn around(a: Region, b: Region) -> Region {
+  proved require a.spans.size == b.spans.size
+
+  claim is_part_of(a.spans, result.spans) and is_part_of(b.spans, result.spans)
+
   Region {
     spans: List.filled_by(a.dimensions(), axis => Span {
       from: min(a.spans[axis].from, b.spans[axis].from),
@@ -59,43 +99,104 @@ fn around(a: Region, b: Region) -> Region {
 
 // Returns the positions of the boxes that overlap the window, in no particular order.
 pub fn BoxTree.overlapping(self, window: Region) -> List<Int> {
-  var indexes = List<Int>()
-  @collect(window, edit indexes)
-  indexes
+  proved require window.spans.size == @dimensions()
+
+  claim is_permutation(result, those_meeting(range_list(0, @boxes.size), @boxes, window.spans))
+  claim every index in result {
+    0 <= index < @boxes.size and meets(@boxes[index].spans, window.spans)
+  }
+
+  claim every index, box in @boxes { result.has(index) or not meets(box.spans, window.spans) }
+
+  var found = List<Int>()
+  @root.collect(@boxes, window, edit found)
+  proof in_any_order(@root.indexes(), @boxes, window.spans)
+  found
+}
+
+pub spec fn those_meeting(indexes: [Int], boxes: [Region], window: [Span]) -> [Int] {
+  indexes.filter(index => 0 <= index < boxes.size and meets(boxes[index].spans, window))
 }
 
 // allow(deep-input): each level has half of the boxes.
-fn BoxTree.collect(self, window: Region, edit indexes: List<Int>) {
-  if not @hull.overlaps(window) { return }
+fn Node.collect(self, boxes: [read Region], window: Region, edit found: List<Int>) {
+  proved require @is_sound(boxes), window.spans.size == @hull.spans.size
+
+  claim found == old found + those_meeting(@indexes(), boxes, window.spans)
+  claim never panics except ["deep recursion"]
+  claim terminates
+
+  if not @hull.overlaps(window) {
+    prove every index in @indexes() { not meets(boxes[index].spans, window.spans) }
+    return
+  }
 
   match @contents {
-    :leaf(entries) => for entry in entries {
-      if entry.bounds.overlaps(window) { indexes.push(entry.index) }
+    :leaf(indexes) => for at, index in indexes {
+      invariant found == old found + those_meeting(indexes[..at], boxes, window.spans)
+
+      prove indexes[..at + 1] == indexes[..at] + [index]
+      if boxes[index].overlaps(window) { found.push(index) }
     }
     :fork(lower, upper) => {
-      lower.collect(window, edit indexes)
-      upper.collect(window, edit indexes)
+      lower.collect(boxes, window, edit found)
+      upper.collect(boxes, window, edit found)
     }
   }
 }
 
-// Lowers the window's end on one axis to the first face of a box inside it. Every box that still
-// overlaps the window then spans it on that axis.
-// allow(deep-input): each level has half of the boxes.
+// Lowers the window's end on one axis to the first face of a box inside it.
 pub fn BoxTree.stop_at_first_face(self, edit window: Region, axis: Int) {
+  proved require window.spans.size == @dimensions(), 0 <= axis < window.spans.size
+
+  claim is_shortened(window.spans, old window.spans, axis)
+  claim every box in @boxes { spans_or_misses(box.spans, window.spans, axis) }
+
+  @root.stop_at_first_face(@boxes, edit window, axis)
+  proof has_every_position(@root.indexes(), @boxes.size)
+}
+
+// Only the end on that axis has moved, and not so far as to leave nothing.
+pub spec fn is_shortened(window: [Span], whole: [Span], axis: Int) -> Bool {
+  window.size == whole.size and every other, side in window {
+    side == whole[other]
+      or (other == axis and whole[axis].from == side.from < side.to < whole[axis].to)
+  }
+}
+
+pub spec fn spans_or_misses(box: [Span], window: [Span], axis: Int) -> Bool {
+  not meets(box, window) or (0 <= axis < window.size and box[axis].covers(window[axis]))
+}
+
+// allow(deep-input): each level has half of the boxes.
+fn Node.stop_at_first_face(self, boxes: [read Region], edit window: Region, axis: Int) {
+  proved require @is_sound(boxes),
+    window.spans.size == @hull.spans.size,
+    0 <= axis < window.spans.size
+
+  claim is_shortened(window.spans, old window.spans, axis)
+  claim every index in @indexes() { spans_or_misses(boxes[index].spans, window.spans, axis) }
+  claim never panics except ["deep recursion"]
+  claim terminates
+
   if not @hull.overlaps(window) { return }
 
   match @contents {
-    :leaf(entries) => for entry in entries {
-      if not entry.bounds.overlaps(window) { continue }
+    :leaf(indexes) => for at, index in indexes {
+      invariant is_shortened(window.spans, old window.spans, axis)
+      invariant every other in indexes[..at] {
+        spans_or_misses(boxes[other].spans, window.spans, axis)
+      }
 
-      (side, span) = (window.spans[axis], entry.bounds.spans[axis])
+      if not boxes[index].overlaps(window) { continue }
+
+      (side, span) = (window.spans[axis], boxes[index].spans[axis])
       to = if span.from > side.from { span.from } else { min(span.to, side.to) }
       window.spans[axis] = Span { from: side.from, to }
     }
     :fork(lower, upper) => {
-      lower.stop_at_first_face(edit window, axis)
-      upper.stop_at_first_face(edit window, axis)
+      lower.stop_at_first_face(boxes, edit window, axis)
+      upper.stop_at_first_face(boxes, edit window, axis)
     }
   }
 }

@@ -13,7 +13,8 @@ test "a tree finds the boxes that a look at each one finds" (seed: Int) {
   boxes = List.filled_by(rng.below(100), _ => random_region(edit rng, dimensions, 12))
   window = random_region(edit rng, dimensions, 20)
 
-  tree = BoxTree(boxes.map(box => box), dimensions)
+  borrowed: List<read Region> = boxes.map(box => box)
+  tree = BoxTree(borrowed, dimensions)
   everyone = List.filled_by(boxes.size, index => index)
   expect tree.overlapping(window).sorted()
     == everyone.filter(index => boxes[index].overlaps(window))
@@ -21,7 +22,8 @@ test "a tree finds the boxes that a look at each one finds" (seed: Int) {
 
 test "a window stops at the first face inside it" {
   boxes = [Region([(2, 6), (0, 1)]), Region([(4, 9), (1, 2)]), Region([(1, 1), (0, 2)])]
-  tree = BoxTree(boxes.map(box => box), 2)
+  borrowed: List<read Region> = boxes.map(box => box)
+  tree = BoxTree(borrowed, 2)
   for (bounds, end) in [
     ([(0, 20), (0, 2)], 2),
     ([(2, 20), (0, 2)], 4),

@@ -210,7 +210,7 @@ pub fn list_patches(
   space = region_to_measure(boxes, within)
   regions = bounds_of(boxes)
   tree = BoxTree(regions, space.dimensions())
-  found = listing.search(regions, tree, space, wanted, most)
+  found = listing.search(tree, space, wanted, most)
   PatchList {
     patches: found.first_items(most)
       .map(bounds => Patch { bounds, boxes: name_boxes(boxes, tree, bounds) }),

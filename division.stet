@@ -11,7 +11,7 @@ import ./slabs {
   Amount, Patch, Slab, Slabs, are_shares_of, are_volumes_of, boxes_in, counted_depth, depth_in,
   saturated, slab_layer, slab_share, volume_of_box,
 }
-import ./spots { cut_adds_up, lists_every_spot, spots_of }
+import ./spots { cut_adds_up, lists_every_spot, meets, spots_of }
 
 // A box that covers a part of the current cell, and the number of axes on which it falls short of
 // spanning that cell.

@@ -7,13 +7,13 @@ import ./box_tree { BoxTree }
 import ./gaps
 import ./region { Region, Span }
 
-// `corner` has to be the lowest corner of a patch, and `tree` has to hold the boxes.
-pub fn grow(corner: [Int], boxes: [read Region], tree: BoxTree, within: Region) -> Region {
+// `corner` has to be the lowest corner of a patch.
+pub fn grow(corner: [Int], tree: BoxTree, within: Region) -> Region {
   var piece = Region { spans: corner.map(at => Span { from: at, to: at + 1 }) }
 
   // A spot has the same boxes as the corner if it's in `home` and in no other box.
   var home = copy within
-  for index in tree.overlapping(piece) { home = home.clipped_to(boxes[index]) }
+  for index in tree.overlapping(piece) { home = home.clipped_to(tree.boxes[index]) }
 
   // What makes a piece is what's in it, and what's next to it on the axes that have been joined.
   var frame = copy piece
@@ -28,7 +28,7 @@ pub fn grow(corner: [Int], boxes: [read Region], tree: BoxTree, within: Region) 
 
       piece.spans[axis] = Span { from: end, to: end + 1 }
       frame.spans[axis] = piece.spans[axis]
-      near: List<read Region> = tree.overlapping(frame).map(index => boxes[index])
+      near: List<read Region> = tree.overlapping(frame).map(index => tree.boxes[index])
       if not is_piece(piece, axis, frame, near.filter(box => not box.has(corner))) { break }
     }
 

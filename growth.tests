@@ -5,6 +5,6 @@ test "each of the model's patches grows from its corner" (seed: Int, scale: Scal
   boxes: List<read Region> = scene.boxes.map(box => box.bounds)
   tree = BoxTree(boxes, scene.within.dimensions())
   for patch in scene.patches() {
-    expect grow(patch.corner(), boxes, tree, scene.within).spans == patch.spans
+    expect grow(patch.corner(), tree, scene.within).spans == patch.spans
   }
 }

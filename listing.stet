@@ -29,14 +29,9 @@ type Cell {
 }
 
 // Returns the bounds of the patches, in order. Where there are more than `limit`, it returns the
-// first `limit` of them and then at least one of the others. `tree` has to hold the boxes.
-pub fn search(
-  boxes: [read Region],
-  tree: BoxTree,
-  within: Region,
-  wanted: Depths,
-  limit: Int,
-) -> List<Region> {
+// first `limit` of them and then at least one of the others.
+pub fn search(tree: BoxTree, within: Region, wanted: Depths, limit: Int) -> List<Region> {
+  boxes = tree.boxes
   var found = List<Region>(), shortlist = Shortlist(limit)
   if within.is_empty() { return found }
 
@@ -61,7 +56,7 @@ pub fn search(
     cell.catch_up(found)
     if cell.partial.is_empty() {
       if not cell.patches.any(patch => found[patch].has(corner)) {
-        found.push(growth.grow(corner, boxes, tree, within))
+        found.push(growth.grow(corner, tree, within))
         shortlist.add(corner)
         cell.catch_up(found)
       }

@@ -47,6 +47,11 @@ pub spec fn is_part_of(part: [Span], whole: [Span]) -> Bool {
     and every axis, span in part { whole[axis].from <= span.from and span.to <= whole[axis].to }
 }
 
+pub spec fn meets(box: [Span], cell: [Span]) -> Bool {
+  box.size == cell.size
+    and every axis, side in cell { max(box[axis].from, side.from) < min(box[axis].to, side.to) }
+}
+
 // The spots of a part of a region can be picked out of the whole region's.
 pub proof fn spots_of_part(part: [Span], whole: [Span]) {
   require is_part_of(part, whole)

@@ -13,11 +13,6 @@ spec fn short_axes_of(box: [Span], cell: [Span]) -> Int {
   range_list(0, cell.size).count(axis => is_short(box, cell, axis))
 }
 
-spec fn meets(box: [Span], cell: [Span]) -> Bool {
-  box.size == cell.size
-    and every axis, side in cell { max(box[axis].from, side.from) < min(box[axis].to, side.to) }
-}
-
 spec fn is_in_cell(piece: Piece, boxes: [Region], cell: [Span]) -> Bool {
   piece.box < boxes.size
     and meets(boxes[piece.box].spans, cell)
