@@ -46,6 +46,18 @@ pub fn search(boxes: [read Region], cell: Region, start: Int = 0) -> List<Int>? 
 // Returns all that the boxes leave uncovered of the cell, in parts.
 // allow(deep-input): each cut halves the faces on its axis.
 pub fn list_all(boxes: [read Region], cell: Region, start: Int = 0) -> List<Region> {
+  proved require every box in boxes { box.spans.size == cell.spans.size }
+  proved require 0 <= start <= cell.spans.size
+
+  claim every part in result { part.spans.size == cell.spans.size }
+  claim every spot: List<Int> {
+    is_covered(spot, result) == (is_inside(spot, cell.spans) and not is_covered(spot, boxes))
+  }
+
+  claim never panics except ["deep recursion"]
+  claim terminates
+  decreases girth(cell.spans)
+
   rest = trim_slabs(boxes, cell)
   if rest.is_empty() { return [] }
 

@@ -96,6 +96,13 @@ internal fn Region.corner(self) -> List<Int> { @spans.map(span => span.from) }
 
 // The part that two overlapping regions share.
 internal fn Region.clipped_to(self, other: Region) -> Region {
+  claim result.spans.size == @spans.size
+  claim if other.spans.size == @spans.size {
+    every spot: List<Int> {
+      is_inside(spot, result.spans) == (is_inside(spot, @spans) and is_inside(spot, other.spans))
+    }
+  }
+
   Region { spans: List.filled_by(@spans.size, axis => @spans[axis].clipped_to(other.spans[axis])) }
 }
 
