@@ -199,10 +199,10 @@ pub fn list_patches(
   greatest_depth: Int? = none,
   limit: Int? = none,
 ) -> PatchList fails InvalidRequest | MixedDimensions {
-  wanted = Depths { least: least_depth, greatest: greatest_depth else Int.max_value() }
-  if wanted.least < 0 { fail InvalidRequest.negative_least_depth }
-  if wanted.greatest < 0 { fail InvalidRequest.negative_greatest_depth }
-  if wanted.greatest < wanted.least { fail InvalidRequest.reversed_depths }
+  greatest = greatest_depth else Int.max_value()
+  if least_depth < 0 { fail InvalidRequest.negative_least_depth }
+  if greatest < 0 { fail InvalidRequest.negative_greatest_depth }
+  if greatest < least_depth { fail InvalidRequest.reversed_depths }
 
   most = limit else Int.max_value()
   if most < 0 { fail InvalidRequest.negative_limit }
@@ -210,7 +210,7 @@ pub fn list_patches(
   space = region_to_measure(boxes, within)
   regions = bounds_of(boxes)
   tree = BoxTree(regions, space.dimensions())
-  found = listing.search(tree, space, wanted, most)
+  found = listing.search(tree, space, Depths { least: least_depth, greatest }, most)
   PatchList {
     patches: found.first_items(most)
       .map(bounds => Patch { bounds, boxes: name_boxes(boxes, tree, bounds) }),

@@ -5,7 +5,15 @@ import ./region { Region, Span }
 
 pub data Cut { axis: Int, at: Int }
 
+pub spec fn Cut.is_inside(self, cell: [Span]) -> Bool {
+  0 <= @axis < cell.size and cell[@axis].from < @at < cell[@axis].to
+}
+
 pub fn Cut.halves(self, cell: Region) -> (Region, Region) {
+  proved require @is_inside(cell.spans)
+
+  claim never panics
+
   side = cell.spans[@axis]
   (
     cell.with_span(@axis, Span { from: side.from, to: @at }),

@@ -20,6 +20,7 @@ pub spec fn starts_a_patch(kind: Kind) -> Bool {
     axis = piece.size
     not (axis < kind.sample.size
       and corner_of(piece) == kind.sample[..axis]
+      and kind.gives(piece, kind.sample)
       and kind.gives(piece, kind.sample.with_item_at(axis, kind.sample[axis] - 1)))
   }
 }

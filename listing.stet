@@ -3,92 +3,252 @@
 // A lower half is always searched before its upper half, so the first spot of a patch that the
 // search meets is its lowest corner. The patch is grown whole from there, whatever the cuts.
 
+part proofs/listing
+
 import ./box_tree { BoxTree }
-import ./cuts { Cut }
-import ./gaps
-import ./growth
-import ./region { Region }
-import ./shortlist { Shortlist }
-import ./slabs { Slabs }
+import ./cuts { Cut, girth, has_face_inside }
+import ./exact { depth_at }
+import ./gaps { is_covered }
+import ./growth { starts_a_patch }
+import ./joining {
+  Kind, corner_of, from_any_spot, has_its_corner, is_patch, lowest_spot, made_of, one_more_axis,
+  only_one_patch, only_one_piece, same_place,
+}
+import ./region { Region, Span, is_inside }
+import ./shortlist { Shortlist, is_ruled_out }
+import ./slabs { Slab, Slabs, are_volumes_of, counted_depth, depth_in, slab_layer }
+import ./spots { is_part_of, lists_every_spot, meets, spots_of }
 
 // Both ends are included.
-pub data Depths { least: Int, greatest: Int }
+pub data Depths { least: Int, greatest: Int } where 0 <= least <= greatest
 
 // A part of the region that's still to be searched.
 type Cell {
   bounds: Region,
   // The number of boxes that span the cell.
-  depth: Int,
+  depth: Int = 0,
   // The positions of the boxes that cover only a part of it.
   partial: List<Int>,
   // The positions of the patches that overlap it, among the first `patches_seen` that were found.
-  patches: List<Int>,
-  patches_seen: Int,
+  patches: List<Int> = [],
+  patches_seen: Int = 0,
   // The axis whose turn it is to be cut.
-  turn: Int,
+  turn: Int = 0,
 }
+
+type Search {
+  tree: read BoxTree,
+  within: Region,
+  wanted: Depths,
+  found: List<Region> = [],
+  shortlist: Shortlist,
+}
+
+pub spec fn is_wanted(spot: [Int], boxes: [Region], within: [Span], wanted: Depths) -> Bool {
+  is_inside(spot, within) and wanted.least <= depth_at(spot, boxes) <= wanted.greatest
+}
+
+pub spec fn corners_of(patches: [Region]) -> [List<Int>] { patches.map(patch => patch.corner()) }
 
 // Returns the bounds of the patches, in order. Where there are more than `limit`, it returns the
 // first `limit` of them and then at least one of the others.
 pub fn search(tree: BoxTree, within: Region, wanted: Depths, limit: Int) -> List<Region> {
-  boxes = tree.boxes
-  var found = List<Region>(), shortlist = Shortlist(limit)
-  if within.is_empty() { return found }
+  proved require within.spans.size == tree.dimensions(), limit >= 0
 
-  // This isn't a recursion, as a patch that's found in a cell may call for yet another cut, and
-  // that can go on for as long as there are patches.
-  everyone = List.filled_by(boxes.size, index => index)
-  everything = Cell {
-    bounds: within,
-    depth: 0,
-    partial: everyone,
-    patches: [],
-    patches_seen: 0,
-    turn: 0,
+  claim every patch in result {
+    is_patch(patch.spans, tree.boxes, within.spans)
+      and is_wanted(corner_of(patch.spans), tree.boxes, within.spans, wanted)
   }
 
-  var stack: List<Cell> = [everything.part(within, boxes, 0)]
-  while stack.pop() is some(popped) {
-    var cell = popped
-    corner = cell.bounds.corner()
-    if shortlist.rules_out(corner) or not cell.may_have(wanted, boxes) { continue }
+  claim every later, patch in result {
+    every earlier in result[..later] { corner_of(earlier.spans) < corner_of(patch.spans) }
+  }
 
-    cell.catch_up(found)
-    if cell.partial.is_empty() {
-      if not cell.patches.any(patch => found[patch].has(corner)) {
-        found.push(growth.grow(corner, tree, within))
-        shortlist.add(corner)
-        cell.catch_up(found)
-      }
+  claim every spot: List<Int> {
+    if is_wanted(spot, tree.boxes, within.spans, wanted) {
+      is_covered(spot, result) or is_ruled_out(spot, corners_of(result), limit)
+    }
+  }
 
-      if cell.patches.any(patch => found[patch].covers(cell.bounds)) { continue }
+  claim never panics except ["deep recursion"]
+  claim terminates
+
+  if within.is_empty() { return [] }
+
+  var state = Search { tree, within, wanted, shortlist: Shortlist(limit) }
+  state.divide()
+  spec unsorted = state.found
+  var found = take state.found
+  proof are_ordered(found)
+  found.sort_with((a, b) => a.corner() < b.corner())
+  proof in_order(found, unsorted, tree.boxes, within.spans, limit)
+  found
+}
+
+// This isn't a recursion, as a patch that's found in a cell may call for yet another cut, and that
+// can go on for as long as there are patches.
+fn Search.divide(edit self) {
+  proved require @is_sound(), every side in @within.spans { side.from < side.to }
+
+  claim @is_sound() and @follows(old self)
+  claim every spot: List<Int> { @is_done(spot) }
+  claim never panics except ["deep recursion"]
+  claim terminates
+
+  boxes = @tree.boxes
+  everything = Cell { bounds: @within, partial: List.filled_by(boxes.size, index => index) }
+  proof has_all_boxes(everything, boxes)
+  var stack: List<Cell> = [everything.part(@within, boxes, 0)]
+  loop {
+    invariant @is_sound() and @follows(old self)
+    invariant @has_left(stack)
+    decreases work_in(stack)
+
+    spec before = self
+    spec whole_stack = stack
+    var cell = stack.pop() else break
+    prove whole_stack == stack + [cell]
+    spec popped = cell
+    proof all_below_is_done(self, stack, cell)
+    if @settle(edit cell) {
+      proof after_settling(before, self, stack, popped)
+      continue
     }
 
-    cut = shortlist.cut_through(cell.bounds) else cell.choose_cut(boxes, found)
+    cut = @shortlist.cut_through(cell.bounds) else cell.choose_cut(boxes, @found)
     (lower, upper) = cut.halves(cell.bounds)
-    stack.push(cell.part(upper, boxes, cut.axis + 1))
-    stack.push(cell.part(lower, boxes, cut.axis + 1))
+    (first, second) = (cell.part(lower, boxes, cut.axis + 1), cell.part(upper, boxes, cut.axis + 1))
+    proof after_cutting(before, self, stack, popped, cut, first, second)
+    stack.push(second)
+    stack.push(first)
+  }
+}
+
+// Finds the patch at the cell's corner, if it's time to. Returns false if the cell has to be cut.
+fn Search.settle(edit self, edit cell: Cell) -> Bool {
+  proved require @is_sound(), @is_valid(cell), @is_done_below(cell.bounds.spans)
+
+  claim @is_sound() and @follows(old self)
+  claim @is_valid(cell) and cell.bounds == old cell.bounds
+  claim if result {
+    every spot: List<Int> {
+      if is_inside(spot, cell.bounds.spans) { @is_done(spot) }
+    }
+  } else {
+    cell.can_be_cut(@found)
   }
 
-  found.sort_with((a, b) => a.corner() < b.corner())
-  found
+  corner = cell.bounds.corner()
+  prove corner == corner_of(cell.bounds.spans)
+  if @shortlist.rules_out(corner) {
+    proof rules_out_the_cell(cell.bounds.spans, @shortlist.added, @shortlist.limit)
+    return true
+  }
+
+  if not cell.may_have(@wanted, @tree.boxes) {
+    prove every spot: List<Int> {
+      if is_inside(spot, cell.bounds.spans) {
+        not is_wanted(spot, @tree.boxes, @within.spans, @wanted)
+      }
+    }
+
+    return true
+  }
+
+  cell.catch_up(@found)
+  if not cell.partial.is_empty() { return false }
+
+  if not cell.patches.any(patch => @found[patch].has(corner)) {
+    prove is_inside(corner, cell.bounds.spans)
+    prove every patch in @found {
+      meets(patch.spans, cell.bounds.spans) or not is_inside(corner, patch.spans)
+    }
+
+    prove not is_covered(corner, @found)
+    prove depth_at(corner, @tree.boxes) == cell.depth
+    prove is_wanted(corner, @tree.boxes, @within.spans, @wanted)
+    proof is_a_corner(self, cell.bounds.spans)
+    @add_patch(corner)
+    cell.catch_up(@found)
+    prove meets(@found[@found.size - 1].spans, cell.bounds.spans)
+  }
+
+  prove not cell.patches.is_empty()
+  around = cell.patches.first_where(patch => @found[patch].covers(cell.bounds)) else return false
+  prove every spot: List<Int> {
+    if is_inside(spot, cell.bounds.spans) {
+      is_inside(spot, @found[around].spans) and is_covered(spot, @found)
+    }
+  }
+
+  true
+}
+
+fn Search.add_patch(edit self, corner: [Int]) {
+  proved require @is_sound(), is_wanted(corner, @tree.boxes, @within.spans, @wanted)
+  proved require not is_covered(corner, @found)
+  proved require starts_a_patch(Kind { within: @within.spans, boxes: @tree.boxes, sample: corner })
+
+  claim @is_sound() and @follows(old self)
+  claim @found.size == old @found.size + 1 and is_inside(corner, @found[@found.size - 1].spans)
+
+  patch = growth.grow(corner, @tree, @within)
+  proof has_its_corner(patch.spans, @tree.boxes, @within.spans)
+  prove patch.corner() == corner
+  @found.push(patch)
+  @shortlist.add(corner)
 }
 
 // Its patches are left for `catch_up` to sift.
 fn Cell.part(self, take bounds: Region, boxes: [read Region], turn: Int) -> Cell {
+  proved require @has_depths(boxes), is_part_of(bounds.spans, @bounds.spans)
+
+  claim result.bounds == old bounds and result.turn == turn
+  claim result.patches == @patches and result.patches_seen == @patches_seen
+  claim result.has_depths(boxes) and result.is_sifted(boxes)
+
   var depth = @depth, partial = List<Int>()
-  for box in @partial {
+  for at, box in @partial {
+    invariant 0 <= depth and depth + partial.size <= @depth + at
+    invariant every index in partial { is_partial(index, boxes, bounds.spans) }
+    invariant every spot: List<Int> {
+      if is_inside(spot, bounds.spans) {
+        depth + depth_among(partial, boxes, spot)
+          == @depth + depth_among(@partial[..at], boxes, spot)
+      }
+    }
+
+    prove @partial[..at + 1] == @partial[..at] + [box]
     if not boxes[box].overlaps(bounds) { continue }
 
     if boxes[box].covers(bounds) { depth += 1 } else { partial.push(box) }
+  }
+
+  prove @partial[..@partial.size] == @partial
+  prove every spot: List<Int> {
+    if is_inside(spot, bounds.spans) { is_inside(spot, @bounds.spans) }
   }
 
   Cell { bounds, depth, partial, patches: @patches, patches_seen: @patches_seen, turn }
 }
 
 fn Cell.catch_up(edit self, found: [Region]) {
+  proved require @has_patches(found),
+    every patch in found { patch.spans.size == @bounds.spans.size }
+
+  claim self == Cell { ..old self, patches: @patches, patches_seen: found.size }
+  claim @has_patches(found) and every patch in @patches { meets(found[patch].spans, @bounds.spans) }
+
   @patches.retain(patch => found[patch].overlaps(@bounds))
   for patch in @patches_seen..found.size {
+    invariant every kept in @patches {
+      0 <= kept < found.size and meets(found[kept].spans, @bounds.spans)
+    }
+
+    invariant every seen in 0..patch {
+      @patches.has(seen) or not meets(found[seen].spans, @bounds.spans)
+    }
+
     if found[patch].overlaps(@bounds) { @patches.push(patch) }
   }
 
@@ -98,14 +258,32 @@ fn Cell.catch_up(edit self, found: [Region]) {
 // Whether a spot of the cell might have a wanted depth. This is exact if every box that covers only
 // a part of the cell is a slab, so a grid of slabs that has no such spot is never cut up.
 fn Cell.may_have(self, wanted: Depths, boxes: [read Region]) -> Bool {
+  proved require @has_depths(boxes), @is_sifted(boxes)
+
+  claim if result and @partial.is_empty() { wanted.least <= @depth <= wanted.greatest }
+  claim if not result {
+    every spot: List<Int> { not is_wanted(spot, boxes, @bounds.spans, wanted) }
+  }
+
   (least, greatest) = (wanted.least - @depth, wanted.greatest - @depth)
   if greatest < 0 or least > @partial.size { return false }
   if least <= 0 and greatest >= @partial.size { return true }
 
   var slabs = Slabs(@bounds.dimensions()), others = 0
-  for box in @partial {
+  for at, box in @partial {
+    invariant 0 <= others <= at and slabs.dimensions() == @bounds.spans.size
+    invariant every slab in slabs.added { fits_in(slab, @bounds.spans) }
+    invariant every spot: List<Int> {
+      if is_inside(spot, @bounds.spans) {
+        0 <= depth_among(@partial[..at], boxes, spot) - depth_in(slabs.added, spot) <= others
+      }
+    }
+
+    prove @partial[..at + 1] == @partial[..at] + [box]
     if slab_axis(boxes[box], @bounds) is some(axis) {
-      slabs.add(box, axis, boxes[box].spans[axis].clipped_to(@bounds.spans[axis]))
+      span = boxes[box].spans[axis].clipped_to(@bounds.spans[axis])
+      proof stands_for_its_box(Slab { box, axis, span }, boxes[box].spans, @bounds.spans)
+      slabs.add(box, axis, span)
     } else {
       others += 1
     }
@@ -113,16 +291,31 @@ fn Cell.may_have(self, wanted: Depths, boxes: [read Region]) -> Bool {
 
   // Depths from here on are all wanted, or else none of them is.
   depth_limit = if greatest >= @partial.size { least } else { greatest + 1 }
+  spec added = slabs.added
+  prove @partial[..@partial.size] == @partial
   slabs.measure(@bounds, depth_limit)
+  proof has_every_depth(slabs.volumes, added, @bounds.spans, depth_limit)
   slabs.volumes.size.any_below(depth => {
-    slabs.volumes[depth] > 0 and least <= depth + others and depth <= greatest
+    slabs.volumes[depth] > 0 and least <= depth + others and min(depth, depth_limit) <= greatest
   })
 }
 
 // Returns the axis on which the box falls short of spanning the cell, if there's just one.
 fn slab_axis(box: Region, cell: Region) -> Int? {
+  proved require box.spans.size == cell.spans.size
+
+  claim if result is some(short) {
+    0 <= short < cell.spans.size
+      and every axis, side in cell.spans { axis == short or box.spans[axis].covers(side) }
+  }
+
   var short: Int? = none
   for axis, side in cell.spans {
+    invariant if short is some(found) { 0 <= found < axis }
+    invariant every other in 0..axis {
+      short == other or box.spans[other].covers(cell.spans[other])
+    }
+
     if box.spans[axis].covers(side) { continue }
     if short is not none { return none }
 
@@ -134,10 +327,21 @@ fn slab_axis(box: Region, cell: Region) -> Int? {
 
 // A cell whose spots all have the same boxes can still be in several patches.
 fn Cell.choose_cut(self, boxes: [read Region], found: [Region]) -> Cut {
+  proved require @is_sifted(boxes), @can_be_cut(found), 0 <= @turn <= @bounds.spans.size
+
+  claim result.is_inside(@bounds.spans)
+
   if @partial.is_empty() {
-    return cuts.at_median(@patches, @bounds, @turn, (patch, axis) => found[patch].spans.get(axis))
+    proof has_a_face(found[@patches[0]].spans, @bounds.spans)
+    return cuts.at_median(
+      @patches,
+      @bounds,
+      @turn,
+      (patch, axis) => found.get(patch)?.spans.get(axis),
+    )
   }
 
   cut_along = gaps.boxes_to_cut_along(@partial.map(box => boxes[box]), @bounds)
+  proof has_a_face(cut_along[0].spans, @bounds.spans)
   cuts.at_median(cut_along, @bounds, @turn, (box, axis) => box.spans.get(axis))
 }

@@ -93,6 +93,8 @@ proof fn run_is_a_piece(kind: Kind, piece: Region, axis: Int) {
 
   claim kind.gives(spans[..axis + 1], kind.sample)
 
+  prove kind.sample.with_item_at(axis, spans[axis].from) == kind.sample
+  prove kind.gives(spans[..axis], kind.sample)
   prove corner_of(spans[..axis]) == kind.sample[..axis]
   prove not kind.gives(spans[..axis], kind.sample.with_item_at(axis, kind.sample[axis] - 1)) by {
     unfold starts_a_patch(kind) 1
