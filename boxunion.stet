@@ -8,16 +8,18 @@ pub module
 
 part proofs/boxunion
 
-import ./box_tree { BoxTree }
+import ./box_tree { BoxTree, those_meeting }
 import ./division
 import ./exact {
   all_of_space, depth_at, exact_layer, exact_share, exact_union, has_no_room_to_spare, is_around,
   measure_alike, nothing_is_left_out, union_leaves_the_rest,
 }
-import ./gaps
-import ./listing { Depths }
+import ./gaps { is_covered }
+import ./joining { Kind, corner_of, from_any_spot, has_its_corner, is_patch, only_one_patch }
+import ./listing { Depths, corners_of, is_rising, is_wanted }
 import ./region { exact_volume, is_inside }
-import ./spots { lists_every_spot, spots_of }
+import ./shortlist { count_up_to, is_ruled_out }
+import ./spots { lists_every_spot, meets, spots_of }
 
 pub type Span = region.Span
 pub type Region = region.Region
@@ -93,6 +95,7 @@ pub fn measure(boxes: [LabeledBox], within: Region? = none) -> Report
   claim if succeeds { result.within.spans.size == scope_of(boxes, within).size }
   claim if succeeds and within is some(given) { result.within == given }
   claim if succeeds and within is none { is_smallest_around(result.within, boxes) }
+  claim if succeeds { result.within == region_to_measure(boxes, within) }
   claim if succeeds { result.union == union_of(boxes, result.within) }
   claim if succeeds {
     result.is_covered() == (result.union == exact_volume(result.within.spans))
@@ -199,6 +202,20 @@ pub fn list_patches(
   greatest_depth: Int? = none,
   limit: Int? = none,
 ) -> PatchList fails InvalidRequest | MixedDimensions {
+  spec is_invalid = least_depth < 0
+    or (greatest_depth is some(depth) and depth < least_depth)
+    or (limit is some(count) and count < 0)
+  claim (fails InvalidRequest) == is_invalid
+  claim (fails MixedDimensions) == (not is_invalid and are_mixed(boxes, within))
+  claim if succeeds and region_to_measure(boxes, within) returns space {
+    Request { boxes, within: space.spans, least_depth, greatest_depth, limit }.is_answered_by(
+      result
+    )
+  }
+
+  claim never panics except ["deep recursion"]
+  claim terminates
+
   greatest = greatest_depth else Int.max_value()
   if least_depth < 0 { fail InvalidRequest.negative_least_depth }
   if greatest < 0 { fail InvalidRequest.negative_greatest_depth }
@@ -210,17 +227,44 @@ pub fn list_patches(
   space = region_to_measure(boxes, within)
   regions = bounds_of(boxes)
   tree = BoxTree(regions, space.dimensions())
-  found = listing.search(tree, space, Depths { least: least_depth, greatest }, most)
-  PatchList {
-    patches: found.first_items(most)
-      .map(bounds => Patch { bounds, boxes: name_boxes(boxes, tree, bounds) }),
+  wanted = Depths { least: least_depth, greatest }
+  found = listing.search(tree, space, wanted, most)
+  list = PatchList {
+    patches: name_boxes(found.first_items(most), boxes, tree),
     has_more: found.size > most,
   }
+
+  proof answering(
+    Request { boxes, within: space.spans, least_depth, greatest_depth, limit },
+    wanted,
+    found,
+    list,
+  )
+  list
 }
 
 // A box that overlaps a patch covers all of it.
-fn name_boxes(boxes: [LabeledBox], tree: BoxTree, patch: Region) -> List<NamedBox> {
-  tree.overlapping(patch).sorted().map(index => NamedBox { index, label: boxes[index].label })
+fn name_boxes(patches: [Region], boxes: [LabeledBox], tree: BoxTree) -> List<Patch> {
+  proved require tree.boxes == regions_of(boxes)
+  proved require every patch in patches { patch.spans.size == tree.dimensions() }
+
+  claim result.size == patches.size and every at, patch in result {
+    patch.bounds == patches[at]
+      and are_names_of(patch.boxes, boxes_meeting(patches[at].spans, boxes), boxes)
+  }
+
+  patches.map(bounds => Patch { bounds, boxes: names_in(bounds, boxes, tree) })
+}
+
+fn names_in(patch: Region, boxes: [LabeledBox], tree: BoxTree) -> List<NamedBox> {
+  proved require tree.boxes == regions_of(boxes), patch.spans.size == tree.dimensions()
+
+  claim are_names_of(result, boxes_meeting(patch.spans, boxes), boxes)
+
+  var indexes = tree.overlapping(patch)
+  indexes.sort()
+  proof sorting_restores_the_order(indexes, patch.spans, boxes)
+  indexes.map(index => NamedBox { index, label: boxes[index].label })
 }
 
 fn bounds_of(boxes: [LabeledBox]) -> List<read Region> {
@@ -244,7 +288,8 @@ fn label_shares(boxes: [LabeledBox], volumes: [Int]) -> List<Share> {
 }
 
 // Also checks that every box has that region's dimensions.
-fn region_to_measure(boxes: [LabeledBox], within: Region?) -> Region fails MixedDimensions {
+internal fn region_to_measure(boxes: [LabeledBox], within: Region?) -> Region
+    fails MixedDimensions {
   claim fails == are_mixed(boxes, within)
   claim if succeeds { result.spans.size == scope_of(boxes, within).size }
   claim if succeeds {
@@ -360,5 +405,74 @@ pub spec fn is_right_about_gaps(gap: List<Int>?, boxes: [LabeledBox], within: Re
         any box in boxes { is_inside(spot, box.bounds.spans) }
       }
     }
+  }
+}
+
+// What `list_patches` was asked for, once its region is known.
+pub spec data Request {
+  boxes: [LabeledBox],
+  within: [Span],
+  least_depth: Int,
+  greatest_depth: Int?,
+  limit: Int?,
+}
+
+pub spec fn Request.wants(self, spot: [Int]) -> Bool {
+  depth = depth_at(spot, regions_of(@boxes))
+  is_inside(spot, @within) and @least_depth <= depth <= (@greatest_depth else depth)
+}
+
+pub spec fn Request.is_answered_by(self, list: PatchList) -> Bool {
+  (every patch in list.patches { @has_patch(patch) })
+    and are_in_order(list.patches)
+    and @skips_nothing(list.patches)
+    and list.has_more
+      == (any spot: List<Int> { @wants(spot) and not is_listed(spot, list.patches) })
+    and (if list.has_more {
+      @limit == list.patches.size
+    } else {
+      list.patches.size <= (@limit else list.patches.size)
+    })
+}
+
+// It has the shape that joining gives, and each of its spots is wanted and has just those boxes.
+pub spec fn Request.has_patch(self, patch: Patch) -> Bool {
+  is_patch(patch.bounds.spans, regions_of(@boxes), @within) and every spot: List<Int> {
+    if is_inside(spot, patch.bounds.spans) {
+      @wants(spot) and are_names_of(patch.boxes, boxes_at(spot, @boxes), @boxes)
+    }
+  }
+}
+
+// A wanted spot that isn't listed comes after the corners of all the patches that are.
+pub spec fn Request.skips_nothing(self, patches: [Patch]) -> Bool {
+  every spot: List<Int> {
+    if @wants(spot) and not is_listed(spot, patches) {
+      every patch in patches { corner_of(patch.bounds.spans) < spot }
+    }
+  }
+}
+
+pub spec fn is_listed(spot: [Int], patches: [Patch]) -> Bool {
+  any patch in patches { is_inside(spot, patch.bounds.spans) }
+}
+
+pub spec fn are_in_order(patches: [Patch]) -> Bool {
+  every later, patch in patches {
+    every earlier in 0..later {
+      corner_of(patches[earlier].bounds.spans) < corner_of(patch.bounds.spans)
+    }
+  }
+}
+
+// The positions of the boxes that cover a spot, in order.
+pub spec fn boxes_at(spot: [Int], boxes: [LabeledBox]) -> [Int] {
+  range_list(0, boxes.size)
+    .filter(index => 0 <= index < boxes.size and is_inside(spot, boxes[index].bounds.spans))
+}
+
+pub spec fn are_names_of(names: [NamedBox], indexes: [Int], boxes: [LabeledBox]) -> Bool {
+  names.size == indexes.size and every at, name in names {
+    name.index == indexes[at] and boxes.get(name.index)?.label == name.label
   }
 }

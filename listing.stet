@@ -50,6 +50,12 @@ pub spec fn is_wanted(spot: [Int], boxes: [Region], within: [Span], wanted: Dept
 
 pub spec fn corners_of(patches: [Region]) -> [List<Int>] { patches.map(patch => patch.corner()) }
 
+pub spec fn is_rising(patches: [Region]) -> Bool {
+  every later, patch in patches {
+    every earlier in 0..later { corner_of(patches[earlier].spans) < corner_of(patch.spans) }
+  }
+}
+
 // Returns the bounds of the patches, in order. Where there are more than `limit`, it returns the
 // first `limit` of them and then at least one of the others.
 pub fn search(tree: BoxTree, within: Region, wanted: Depths, limit: Int) -> List<Region> {
@@ -60,10 +66,7 @@ pub fn search(tree: BoxTree, within: Region, wanted: Depths, limit: Int) -> List
       and is_wanted(corner_of(patch.spans), tree.boxes, within.spans, wanted)
   }
 
-  claim every later, patch in result {
-    every earlier in result[..later] { corner_of(earlier.spans) < corner_of(patch.spans) }
-  }
-
+  claim is_rising(result)
   claim every spot: List<Int> {
     if is_wanted(spot, tree.boxes, within.spans, wanted) {
       is_covered(spot, result) or is_ruled_out(spot, corners_of(result), limit)

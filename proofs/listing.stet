@@ -429,10 +429,7 @@ proof fn in_order(
   require every patch in unsorted { is_patch(patch.spans, boxes, within) }
   require found.sorted((a, b) => a.corner() < b.corner())
 
-  claim every later, patch in found {
-    every earlier in found[..later] { corner_of(earlier.spans) < corner_of(patch.spans) }
-  }
-
+  claim is_rising(found)
   claim every spot: List<Int> {
     is_covered(spot, found) == is_covered(spot, unsorted)
       and is_ruled_out(spot, corners_of(found), limit)
