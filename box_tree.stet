@@ -2,7 +2,6 @@
 
 part proofs/box_tree
 
-import sorted
 import ./region { Region, Span }
 import ./spots { is_part_of, meets }
 
@@ -56,11 +55,11 @@ fn build(take indexes: List<Int>, boxes: [read Region], dimensions: Int, axis: S
     return Node { hull, contents: :leaf(indexes) }
   }
 
-  middle = indexes.size / 2
-  sorted.select_nth(edit indexes, middle, (a, b) => is_lower(a, b, boxes, axis))
+  // `select_nth` would be quicker, but the prover can't show that it keeps all the items here.
+  indexes.sort_with((a, b) => is_lower(boxes[a], boxes[b], axis))
   spec halved = indexes
   proof permutation_all(halved, old indexes, index => 0 <= index < boxes.size)
-  higher = indexes.split_off(middle)
+  higher = indexes.split_off(indexes.size / 2)
   prove halved == indexes + higher
   lower = build(indexes, boxes, dimensions, (axis + 1) % dimensions)
   upper = build(higher, boxes, dimensions, (axis + 1) % dimensions)
@@ -68,16 +67,11 @@ fn build(take indexes: List<Int>, boxes: [read Region], dimensions: Int, axis: S
   Node { hull: around(lower.hull, upper.hull), contents: :fork(lower, upper) }
 }
 
-// Ties go to the next axis, or the halves of a row of boxes would each reach along all of it. The
-// prover can't tell that `select_nth` only compares its own items, so this takes any positions.
-fn is_lower(a: Int, b: Int, boxes: [read Region], start: Size) -> Bool {
-  claim never panics
-
-  box = boxes.get(a) else return false
-  for turn in 0..box.dimensions() {
-    axis = (start + turn) % box.dimensions()
-    mine = box.spans[axis]
-    other = boxes.get(b)?.spans.get(axis) else return false
+// Ties go to the next axis, or the halves of a row of boxes would each reach along all of it.
+fn is_lower(a: Region, b: Region, start: Size) -> Bool {
+  for turn in 0..a.dimensions() {
+    axis = (start + turn) % a.dimensions()
+    (mine, other) = (a.spans[axis], b.spans[axis])
     if mine != other { return (mine.from, mine.to) < (other.from, other.to) }
   }
 

@@ -47,7 +47,7 @@ pub fn grow(corner: [Int], tree: BoxTree, within: Region) -> Region {
     spec before = piece.spans
     run = Span {
       from: corner[axis],
-      to: end_of_run(corner, piece, axis, frame, home, tree, proof_only(kind)),
+      to: end_of_run(corner, copy piece, axis, copy frame, home, tree, proof_only(kind)),
     }
 
     piece.spans[axis] = run
