@@ -1,15 +1,20 @@
 // The rules in NOTES.md that relate one answer to another, stated of the calls that a user makes.
 // This file is only here for its proofs, and the package's users can't import it.
 
+part proofs/proved
+
 import ./boxunion {
-  LabeledBox, Overflow, Region, measure, regions_of, scope_of, sole_shares, union_of, union_volume,
+  LabeledBox, Overflow, Patch, PatchList, Region, Request, Span, are_names_of, boxes_at, is_listed,
+  list_patches, measure, region_to_measure, regions_of, scope_of, sole_shares, union_of,
+  union_volume,
 }
 import ./exact {
-  depth_at, exact_layer, exact_share, exact_union, layers_add_up, removal_loses_share,
+  depth_at, exact_layer, exact_share, exact_union, is_alone_at, layers_add_up, removal_loses_share,
   union_leaves_the_rest,
 }
-import ./region { is_inside }
-import ./spots { spots_of }
+import ./joining { corner_of, has_its_corner, only_one_patch }
+import ./region { exact_volume, is_inside }
+import ./spots { is_part_of, spots_of, spots_of_part }
 
 // With no region given, this holds even though the default one may shrink.
 pub proof fn removing_a_box_loses_its_share(boxes: [LabeledBox], within: Region?, index: Int) {
@@ -105,5 +110,130 @@ proof fn at_most_one_is_there(boxes: [Region], spot: [Int]) {
   if boxes.last() is some(last) {
     rest = boxes[..boxes.size - 1]
     at_most_one_is_there(rest, spot)
+  }
+}
+
+pub proof fn each_wanted_spot_is_in_one_patch(
+  boxes: [LabeledBox],
+  within: Region?,
+  least: Int,
+  greatest: Int?,
+  spot: List<Int>,
+) {
+  claim if list_patches(boxes, within, least, greatest) returns list
+      and region_to_measure(boxes, within) returns space {
+    depth = depth_at(spot, regions_of(boxes))
+    list.patches.count(patch => is_inside(spot, patch.bounds.spans))
+      == Int(is_inside(spot, space.spans) and least <= depth <= (greatest else depth))
+  }
+
+  if list_patches(boxes, within, least, greatest) returns list
+      and region_to_measure(boxes, within) returns space {
+    listed_once(
+      Request {
+        boxes,
+        within: space.spans,
+        least_depth: least,
+        greatest_depth: greatest,
+        limit: none,
+      },
+      list,
+      spot,
+    )
+  }
+}
+
+pub proof fn a_limit_keeps_the_start(
+  boxes: [LabeledBox],
+  within: Region?,
+  least: Int,
+  greatest: Int?,
+  limit: Int,
+) {
+  claim if list_patches(boxes, within, least, greatest) returns full
+      and list_patches(boxes, within, least, greatest, limit) returns start {
+    start.patches == full.patches[..min(limit, full.patches.size)]
+      and start.has_more == (full.patches.size > limit)
+      and not full.has_more
+  }
+
+  if list_patches(boxes, within, least, greatest) returns full
+      and list_patches(boxes, within, least, greatest, limit) returns start
+      and region_to_measure(boxes, within) returns space {
+    request = Request {
+      boxes,
+      within: space.spans,
+      least_depth: least,
+      greatest_depth: greatest,
+      limit: none,
+    }
+
+    is_the_start(request, full, Request { ..request, limit }, start)
+  }
+}
+
+spec fn total_volume(patches: [Patch]) -> Int {
+  patches.sum(patch => exact_volume(patch.bounds.spans))
+}
+
+// At a depth of 0, they add up to what the union leaves of the region.
+pub proof fn the_patches_add_up_to_a_layer(boxes: [LabeledBox], within: Region?, depth: Int) {
+  claim if measure(boxes, within) returns report
+      and list_patches(boxes, within, depth, depth) returns list {
+    total_volume(list.patches)
+      == if depth == 0 {
+        exact_volume(report.within.spans) - report.union
+      } else {
+        report.layers.get(depth - 1)?.volume else 0
+      }
+  }
+
+  if measure(boxes, within) returns report
+      and list_patches(boxes, within, depth, depth) returns list {
+    space = report.within.spans
+    request = Request {
+      boxes,
+      within: space,
+      least_depth: depth,
+      greatest_depth: depth,
+      limit: none,
+    }
+
+    prove request.is_answered_by(list)
+    prove every spot in spots_of(space) {
+      times_listed(spot, list.patches) == Int(depth_at(spot, regions_of(boxes)) == depth)
+    } by {
+      listed_once(request, list, spot)
+    }
+
+    volumes_add_up(request, list.patches)
+    prove total_volume(list.patches) == exact_layer(regions_of(boxes), space, depth)
+    union_leaves_the_rest(regions_of(boxes), space)
+  }
+}
+
+pub proof fn the_patches_add_up_to_a_share(boxes: [LabeledBox], within: Region?, index: Int) {
+  require 0 <= index < boxes.size
+
+  claim if measure(boxes, within) returns report
+      and list_patches(boxes, within, 1, 1) returns list {
+    total_volume(list.patches.filter(patch => patch.boxes.any(box => box.index == index)))
+      == report.shares[index].volume
+  }
+
+  if measure(boxes, within) returns report and list_patches(boxes, within, 1, 1) returns list {
+    space = report.within.spans
+    request = Request { boxes, within: space, least_depth: 1, greatest_depth: 1, limit: none }
+    own = list.patches.filter(patch => patch.boxes.any(box => box.index == index))
+    prove request.is_answered_by(list)
+    prove every spot in spots_of(space) {
+      times_listed(spot, own) == Int(is_alone_at(spot, regions_of(boxes), index))
+    } by {
+      listed_once(request, list, spot)
+      listed_with_box(request, list.patches, spot, index)
+    }
+
+    volumes_add_up(request, own)
+    prove total_volume(own) == exact_share(regions_of(boxes), space, index)
   }
 }
