@@ -26,7 +26,6 @@ pub fn BoxTree.new(boxes: [read Region], dimensions: Int) -> BoxTree {
   claim result.boxes == boxes and result.dimensions() == dimensions
 
   everyone = List.filled_by(boxes.size, index => index)
-  prove everyone == range_list(0, boxes.size)
   BoxTree { boxes, root: build(everyone, boxes, dimensions, 0) }
 }
 
@@ -104,7 +103,6 @@ pub fn BoxTree.overlapping(self, window: Region) -> List<Int> {
 
   var found = List<Int>()
   @root.collect(@boxes, window, edit found)
-  proof in_any_order(@root.indexes(), @boxes, window.spans)
   found
 }
 
@@ -120,16 +118,10 @@ fn Node.collect(self, boxes: [read Region], window: Region, edit found: List<Int
   claim never panics except ["deep recursion"]
   claim terminates
 
-  if not @hull.overlaps(window) {
-    prove every index in @indexes() { not meets(boxes[index].spans, window.spans) }
-    return
-  }
+  if not @hull.overlaps(window) { return }
 
   match @contents {
-    :leaf(indexes) => for at, index in indexes {
-      invariant found == old found + those_meeting(indexes[..at], boxes, window.spans)
-
-      prove indexes[..at + 1] == indexes[..at] + [index]
+    :leaf(indexes) => for index in indexes {
       if boxes[index].overlaps(window) { found.push(index) }
     }
     :fork(lower, upper) => {
@@ -147,7 +139,6 @@ pub fn BoxTree.stop_at_first_face(self, edit window: Region, axis: Int) {
   claim every box in @boxes { spans_or_misses(box.spans, window.spans, axis) }
 
   @root.stop_at_first_face(@boxes, edit window, axis)
-  proof has_every_position(@root.indexes(), @boxes.size)
 }
 
 // Only the end on that axis has moved, and not so far as to leave nothing.
@@ -176,12 +167,7 @@ fn Node.stop_at_first_face(self, boxes: [read Region], edit window: Region, axis
   if not @hull.overlaps(window) { return }
 
   match @contents {
-    :leaf(indexes) => for at, index in indexes {
-      invariant is_shortened(window.spans, old window.spans, axis)
-      invariant every other in indexes[..at] {
-        spans_or_misses(boxes[other].spans, window.spans, axis)
-      }
-
+    :leaf(indexes) => for index in indexes {
       if not boxes[index].overlaps(window) { continue }
 
       (side, span) = (window.spans[axis], boxes[index].spans[axis])

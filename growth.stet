@@ -37,12 +37,11 @@ pub fn grow(corner: [Int], tree: BoxTree, within: Region) -> Region {
   var piece = Region { spans: corner.map(at => Span { from: at, to: at + 1 }) }
   var frame = copy piece
   home = home_of(piece, tree, within)
-  proof no_axes(kind, piece.spans[..0], corner)
   for axis, side in home.spans {
-    invariant is_framed(piece.spans, axis, frame.spans, home.spans)
-    invariant is_thin(piece.spans, axis, frame.spans)
-    invariant every other, span in piece.spans { span.from == corner[other] }
+    // After each pass, the piece is what joining along the axes so far gives.
     invariant kind.gives(piece.spans[..axis], corner)
+      and is_framed(piece.spans, axis, frame.spans, home.spans)
+      and is_thin(piece.spans, axis, frame.spans)
 
     spec before = piece.spans
     run = Span {
@@ -56,7 +55,6 @@ pub fn grow(corner: [Int], tree: BoxTree, within: Region) -> Region {
     proof run_is_a_piece(kind, piece, axis)
   }
 
-  prove piece.spans[..corner.size] == piece.spans and corner_of(piece.spans) == corner
   piece
 }
 
@@ -119,10 +117,11 @@ fn end_of_run(
   spec start_frame = frame.spans
   last = home.spans[axis].to
   var end = corner[axis]
-  prove corner.with_item_at(axis, end) == corner
   loop {
     invariant corner[axis] <= end < last
     invariant is_moved(piece.spans, start, axis) and is_moved(frame.spans, start_frame, axis)
+
+    // The same piece is there all the way to `end`.
     invariant every at in corner[axis]..end + 1 {
       kind.gives(start[..axis], corner.with_item_at(axis, at))
     }
@@ -141,7 +140,6 @@ fn end_of_run(
 
     piece.spans[axis] = Span { from: end, to: end + 1 }
     frame.spans[axis] = piece.spans[axis]
-    prove piece.spans[..axis] == start[..axis]
     prove corner_of(piece.spans) == corner.with_item_at(axis, end)
     others = other_boxes(corner, frame, tree)
     proof alike_in_frame(kind, home.spans, frame.spans, others)
@@ -190,7 +188,6 @@ fn is_piece(
     invariant are_misfits(misfits, kind, piece.spans, axis, frame.spans)
 
     before: List<read Region> = misfits.map(misfit => misfit)
-    prove before == misfits
     (span, side) = (piece.spans[axis], frame.spans[axis])
 
     // One gap beside the piece itself settles it, and there may be far too many to list.
@@ -275,15 +272,7 @@ fn stretched_gaps(misfits: [read Region], axis: Int, margin: Span, frame: Region
     }
   }
 
-  spec cell = frame.spans.with_item_at(axis, margin)
   open = gaps.list_all(misfits, frame.with_span(axis, margin))
-  prove every spot: List<Int> {
-    if is_inside(spot, frame.spans) {
-      is_covered_along(spot, axis, margin, open) == is_open(spot, axis, margin, misfits)
-    }
-  } by {
-    prove is_inside(spot.with_item_at(axis, margin.from), cell) == (margin.from < margin.to)
-  }
 
   stretched(open.map(part => part), axis, margin, frame.spans[axis])
 }

@@ -100,7 +100,6 @@ fn Search.divide(edit self) {
 
   boxes = @tree.boxes
   everything = Cell { bounds: @within, partial: List.filled_by(boxes.size, index => index) }
-  proof has_all_boxes(everything, boxes)
   var stack: List<Cell> = [everything.part(@within, boxes, 0)]
   loop {
     invariant @is_sound() and @follows(old self)
@@ -213,7 +212,6 @@ fn Cell.part(self, take bounds: Region, boxes: [read Region], turn: Int) -> Cell
   var depth = @depth, partial = List<Int>()
   for at, box in @partial {
     invariant 0 <= depth and depth + partial.size <= @depth + at
-    invariant every index in partial { is_partial(index, boxes, bounds.spans) }
     invariant every spot: List<Int> {
       if is_inside(spot, bounds.spans) {
         depth + depth_among(partial, boxes, spot)
@@ -221,15 +219,9 @@ fn Cell.part(self, take bounds: Region, boxes: [read Region], turn: Int) -> Cell
       }
     }
 
-    prove @partial[..at + 1] == @partial[..at] + [box]
     if not boxes[box].overlaps(bounds) { continue }
 
     if boxes[box].covers(bounds) { depth += 1 } else { partial.push(box) }
-  }
-
-  prove @partial[..@partial.size] == @partial
-  prove every spot: List<Int> {
-    if is_inside(spot, bounds.spans) { is_inside(spot, @bounds.spans) }
   }
 
   Cell { bounds, depth, partial, patches: @patches, patches_seen: @patches_seen, turn }
@@ -274,18 +266,14 @@ fn Cell.may_have(self, wanted: Depths, boxes: [read Region]) -> Bool {
 
   var slabs = Slabs(@bounds.dimensions()), others = 0
   for at, box in @partial {
-    invariant 0 <= others <= at and slabs.dimensions() == @bounds.spans.size
-    invariant every slab in slabs.added { fits_in(slab, @bounds.spans) }
     invariant every spot: List<Int> {
       if is_inside(spot, @bounds.spans) {
         0 <= depth_among(@partial[..at], boxes, spot) - depth_in(slabs.added, spot) <= others
       }
     }
 
-    prove @partial[..at + 1] == @partial[..at] + [box]
     if slab_axis(boxes[box], @bounds) is some(axis) {
       span = boxes[box].spans[axis].clipped_to(@bounds.spans[axis])
-      proof stands_for_its_box(Slab { box, axis, span }, boxes[box].spans, @bounds.spans)
       slabs.add(box, axis, span)
     } else {
       others += 1
@@ -295,7 +283,6 @@ fn Cell.may_have(self, wanted: Depths, boxes: [read Region]) -> Bool {
   // Depths from here on are all wanted, or else none of them is.
   depth_limit = if greatest >= @partial.size { least } else { greatest + 1 }
   spec added = slabs.added
-  prove @partial[..@partial.size] == @partial
   slabs.measure(@bounds, depth_limit)
   proof has_every_depth(slabs.volumes, added, @bounds.spans, depth_limit)
   slabs.volumes.size.any_below(depth => {
@@ -314,7 +301,6 @@ fn slab_axis(box: Region, cell: Region) -> Int? {
 
   var short: Int? = none
   for axis, side in cell.spans {
-    invariant if short is some(found) { 0 <= found < axis }
     invariant every other in 0..axis {
       short == other or box.spans[other].covers(cell.spans[other])
     }
@@ -335,7 +321,6 @@ fn Cell.choose_cut(self, boxes: [read Region], found: [Region]) -> Cut {
   claim result.is_inside(@bounds.spans)
 
   if @partial.is_empty() {
-    proof has_a_face(found[@patches[0]].spans, @bounds.spans)
     return cuts.at_median(
       @patches,
       @bounds,
@@ -345,6 +330,5 @@ fn Cell.choose_cut(self, boxes: [read Region], found: [Region]) -> Cut {
   }
 
   cut_along = gaps.boxes_to_cut_along(@partial.map(box => boxes[box]), @bounds)
-  proof has_a_face(cut_along[0].spans, @bounds.spans)
   cuts.at_median(cut_along, @bounds, @turn, (box, axis) => box.spans.get(axis))
 }

@@ -199,7 +199,6 @@ pub proof fn the_patches_add_up_to_a_layer(boxes: [LabeledBox], within: Region?,
       limit: none,
     }
 
-    prove request.is_answered_by(list)
     prove every spot in spots_of(space) {
       times_listed(spot, list.patches) == Int(depth_at(spot, regions_of(boxes)) == depth)
     } by {
@@ -225,7 +224,6 @@ pub proof fn the_patches_add_up_to_a_share(boxes: [LabeledBox], within: Region?,
     space = report.within.spans
     request = Request { boxes, within: space, least_depth: 1, greatest_depth: 1, limit: none }
     own = list.patches.filter(patch => patch.boxes.any(box => box.index == index))
-    prove request.is_answered_by(list)
     prove every spot in spots_of(space) {
       times_listed(spot, own) == Int(is_alone_at(spot, regions_of(boxes), index))
     } by {

@@ -56,13 +56,11 @@ pub fn Shortlist.rules_out(self, corner: [Int]) -> Bool {
   if not @has_dropped_any { return false }
 
   last = @corners.peek() else return true
-  proof are_ordered(@corners.items())
   proof heap_root_is_minimum(@corners.items(), (a, b) => a > b)
   prove if last <= corner {
     every kept in @corners.items() { kept <= corner }
   }
 
-  prove count_up_to(corner, @corners.items()) == min(count_up_to(corner, @added), @limit)
   prove if last > corner { count_up_to(corner, @corners.items()) < @limit }
   last <= corner
 }
@@ -78,7 +76,6 @@ pub fn Shortlist.cut_through(self, cell: Region) -> Cut? {
   if not @has_dropped_any { return none }
 
   last = try @corners.peek()
-  prove @added.has(last)
   for axis, side in cell.spans {
     at = last[axis]
     if not side.has(at) { return none }
@@ -97,7 +94,6 @@ proof fn dropping_the_last(before: [List<Int>], last: List<Int>, after: [List<In
   claim every spot: List<Int> {
     count_up_to(spot, after) == min(count_up_to(spot, before), after.size)
   } by {
-    prove count_up_to(spot, before) == count_up_to(spot, after) + Int(last <= spot)
     prove if last <= spot {
       every corner in after { corner <= spot }
     }

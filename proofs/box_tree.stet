@@ -21,26 +21,3 @@ spec fn Node.is_sound(self, boxes: [Region]) -> Bool {
         and lower.hull.spans.size == upper.hull.spans.size == @hull.spans.size
     }
 }
-
-proof fn has_every_position(indexes: [Int], size: Int) {
-  require is_permutation(indexes, range_list(0, size))
-
-  claim every index in 0..size { indexes.has(index) } by {
-    prove range_list(0, size)[index] == index
-  }
-}
-
-proof fn in_any_order(indexes: [Int], boxes: [Region], window: [Span]) {
-  require is_permutation(indexes, range_list(0, boxes.size))
-
-  spec found = those_meeting(indexes, boxes, window)
-  claim is_permutation(found, those_meeting(range_list(0, boxes.size), boxes, window))
-  claim every index, box in boxes { found.has(index) or not meets(box.spans, window) }
-
-  has_every_position(indexes, boxes.size)
-  permutation_filter(
-    indexes,
-    range_list(0, boxes.size),
-    index => 0 <= index < boxes.size and meets(boxes[index].spans, window),
-  )
-}

@@ -37,7 +37,6 @@ proof fn sorting_restores_the_order(indexes: [Int], patch: [Span], boxes: [Label
   claim indexes == in_order
 
   prove every at in 1..in_order.size { in_order[at - 1] < in_order[at] }
-  permutation_sorted(indexes, in_order, (a, b) => a < b)
 }
 
 // All of a patch's spots have the same boxes, which are those that overlap it.
@@ -55,17 +54,12 @@ proof fn naming(request: Request, patch: Patch) {
     }
   } by {
     from_any_spot(spans, regions, request.within, spot)
-    prove depth_at(spot, regions) == depth_at(corner_of(spans), regions)
     prove every box in regions { meets(box.spans, spans) == is_inside(spot, box.spans) } by {
       if meets(box.spans, spans) {
         shared = range_list(0, spans.size).map(axis => max(spans[axis].from, box.spans[axis].from))
         prove is_inside(shared, spans) and is_inside(shared, box.spans)
         from_any_spot(spans, regions, request.within, shared)
       }
-    }
-
-    prove every index, box in request.boxes {
-      meets(regions[index].spans, spans) == is_inside(spot, box.bounds.spans)
     }
   }
 }
@@ -98,30 +92,22 @@ proof fn answering(request: Request, wanted: Depths, found: [Region], list: Patc
   claim request.is_answered_by(list)
 
   kept = found[..list.patches.size]
-  prove every spot: List<Int> {
-    request.wants(spot) == is_wanted(spot, regions, request.within, wanted)
-  }
 
-  prove every spot: List<Int> { is_listed(spot, list.patches) == is_covered(spot, kept) } by {
-    prove every at, patch in kept { list.patches[at].bounds == patch }
-  }
+  prove every spot: List<Int> { is_listed(spot, list.patches) == is_covered(spot, kept) }
 
   prove every at, patch in list.patches { request.has_patch(patch) } by {
     prove is_wanted(corner_of(found[at].spans), regions, request.within, wanted)
     naming(request, patch)
   }
 
-  prove are_in_order(list.patches)
   prove every spot: List<Int> {
     if request.wants(spot) and not is_listed(spot, list.patches) {
       list.has_more and every patch in list.patches { corner_of(patch.bounds.spans) < spot }
     }
   } by {
     prove if not list.has_more { kept == found }
-    prove list.has_more
     prove every at, patch in list.patches { corner_of(patch.bounds.spans) < spot } by {
       has_its_corner(found[at].spans, regions, request.within)
-      prove not is_inside(spot, kept[at].spans)
       comes_before(found, most, at, spot)
     }
   }
@@ -129,16 +115,11 @@ proof fn answering(request: Request, wanted: Depths, found: [Region], list: Patc
   if list.has_more {
     next = found[most]
     corner = next.corner()
-    prove corner == corner_of(next.spans)
-    has_its_corner(next.spans, regions, request.within)
     prove every at, patch in kept { not is_inside(corner, patch.spans) } by {
-      prove corner_of(found[at].spans) < corner
       if is_inside(corner, patch.spans) {
         only_one_patch(patch.spans, next.spans, regions, request.within, corner)
       }
     }
-
-    prove request.wants(corner) and not is_listed(corner, list.patches)
   }
 }
 
@@ -150,21 +131,13 @@ proof fn comes_before(found: [Region], limit: Int, at: Int, spot: [Int]) {
   claim corner_of(found[at].spans) <= spot
 
   corners = corners_of(found)
-  prove every other, corner in corners { corner == corner_of(found[other].spans) }
   if found.find_where(patch => is_inside(spot, patch.spans)) is some(other) {
-    prove other >= limit by {
-      prove if other < limit { found[..limit][other] == found[other] }
-    }
+    prove other >= limit
 
     prove corner_of(found[other].spans) <= spot
-    prove corner_of(found[at].spans) < corner_of(found[other].spans)
   } else if spot < corners[at] {
-    prove every other in at..corners.size { spot < corners[other] } by {
-      prove corners[at] <= corners[other]
-    }
+    prove every other in at..corners.size { spot < corners[other] }
 
     prove count_up_to(spot, corners[at..]) == 0
-    prove corners == corners[..at] + corners[at..]
-    prove count_up_to(spot, corners) <= at
   }
 }

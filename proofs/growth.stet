@@ -94,13 +94,6 @@ proof fn run_is_a_piece(kind: Kind, piece: Region, axis: Int) {
   claim kind.gives(spans[..axis + 1], kind.sample)
 
   prove kind.sample.with_item_at(axis, spans[axis].from) == kind.sample
-  prove kind.gives(spans[..axis], kind.sample)
-  prove corner_of(spans[..axis]) == kind.sample[..axis]
-  prove not kind.gives(spans[..axis], kind.sample.with_item_at(axis, kind.sample[axis] - 1)) by {
-    unfold starts_a_patch(kind) 1
-  }
-
-  one_more_axis(kind, spans, axis, kind.sample)
 }
 
 // There's no piece beyond home.
@@ -113,8 +106,6 @@ proof fn stays_home(kind: Kind, home: [Span], piece: [Span], axes: Int, spot: [I
     lowest =
       range_list(0, spot.size).map(axis => if axis < axes { piece[axis].from } else { spot[axis] })
     lowest_spot(kind, piece, axes, spot, lowest)
-    prove is_inside(lowest, home)
-    prove lowest[axes] == spot[axes]
   }
 }
 
@@ -138,14 +129,8 @@ proof fn steady(
   claim kind.gives(piece[..axes], spot) == kind.gives(piece[..axes], moved)
 
   if axes == 0 {
-    prove every box in kind.boxes { is_inside(spot, box.spans) == is_inside(moved, box.spans) } by {
-      same_box(box.spans, frame, axis, spot, moved)
-    }
+    prove every box in kind.boxes { is_inside(spot, box.spans) == is_inside(moved, box.spans) }
 
-    prove is_inside(spot, home) and is_inside(moved, home)
-    prove is_inside(spot, kind.within) and is_inside(moved, kind.within)
-    no_axes(kind, piece[..axes], spot)
-    no_axes(kind, piece[..axes], moved)
     return
   }
 
@@ -167,19 +152,8 @@ proof fn steady(
       )
     } else {
       stays_home(kind, home, piece, last, spot.with_item_at(last, at))
-      stays_home(kind, home, piece, last, moved.with_item_at(last, at))
     }
   }
-
-  one_more_axis(kind, piece, last, spot)
-  one_more_axis(kind, piece, last, moved)
-}
-
-proof fn same_box(box: [Span], frame: [Span], axis: Int, spot: [Int], moved: [Int]) {
-  require spans_or_misses(box, frame, axis), is_inside(spot, frame), is_inside(moved, frame)
-  require every other in 0..spot.size { other == axis or spot[other] == moved[other] }
-
-  claim is_inside(spot, box) == is_inside(moved, box)
 }
 
 proof fn steady_run(kind: Kind, home: [Span], piece: [Span], axis: Int, frame: [Span], from: Int) {
@@ -211,10 +185,6 @@ proof fn alike_in_frame(kind: Kind, home: [Span], frame: [Span], others: [Region
 
   claim every spot: List<Int> {
     if is_inside(spot, frame) { kind.gives([], spot) != is_covered(spot, others) }
-  } by {
-    no_axes(kind, [], spot)
-    prove is_inside(spot, home)
-    prove every box in kind.boxes { meets(box.spans, frame) or not is_inside(spot, box.spans) }
   }
 }
 
@@ -235,7 +205,6 @@ proof fn no_misfit_inside(
     }
   } by {
     made_of(kind, piece, axes, corner_of(piece), 0, spot)
-    prove is_inside(spot, frame)
   }
 }
 
@@ -260,7 +229,6 @@ proof fn goes_on(
   if kind.gives(piece[..axes], corner_of(piece)) {
     made_of(kind, piece, axes, corner_of(piece), axis + 1, spot)
     one_more_axis(kind, piece, axis, spot)
-    prove spot.with_item_at(axis, spot[axis]) == spot
   }
 }
 
@@ -310,14 +278,10 @@ proof fn next_misfit(
   claim kind.gives(piece[..axis + 1], spot)
     != is_next_misfit(spot, axis, piece[axis], frame[axis], before)
 
-  one_more_axis(kind, piece, axis, spot)
   stays_home(kind, home, piece, axis, spot.with_item_at(axis, piece[axis].from - 1))
-  stays_home(kind, home, piece, axis, spot.with_item_at(axis, piece[axis].to))
   prove every at in frame[axis].from..frame[axis].to {
     kind.gives(piece[..axis], spot.with_item_at(axis, at))
       != is_covered(spot.with_item_at(axis, at), before)
-  } by {
-    prove is_inside(spot.with_item_at(axis, at), frame)
   }
 }
 

@@ -14,15 +14,10 @@ pub proof fn one_more_axis(kind: Kind, piece: [Span], axis: Int, spot: [Int]) {
 
   spec run = piece[axis]
   claim kind.gives(piece[..axis + 1], spot)
-      == (run.from < run.to
-        and (every at in run.from..run.to {
-          kind.gives(piece[..axis], spot.with_item_at(axis, at))
-        })
-        and not kind.gives(piece[..axis], spot.with_item_at(axis, run.from - 1))
-        and not kind.gives(piece[..axis], spot.with_item_at(axis, run.to))) by {
-    prove piece[..axis + 1][..axis] == piece[..axis]
-    unfold kind.gives(piece[..axis + 1], spot) 1
-  }
+    == (run.from < run.to
+      and (every at in run.from..run.to { kind.gives(piece[..axis], spot.with_item_at(axis, at)) })
+      and not kind.gives(piece[..axis], spot.with_item_at(axis, run.from - 1))
+      and not kind.gives(piece[..axis], spot.with_item_at(axis, run.to)))
 }
 
 // Only the later axes of the spot matter, and any spot of the kind will do as its sample.
@@ -34,12 +29,7 @@ pub proof fn same_place(a: Kind, b: Kind, piece: [Span], axes: Int, spot: [Int],
 
   claim a.gives(piece[..axes], spot) == b.gives(piece[..axes], other)
 
-  if axes == 0 {
-    prove spot == other
-    no_axes(a, piece[..axes], spot)
-    no_axes(b, piece[..axes], other)
-    return
-  }
+  if axes == 0 { return }
 
   axis = axes - 1
   run = piece[axis]
@@ -49,9 +39,6 @@ pub proof fn same_place(a: Kind, b: Kind, piece: [Span], axes: Int, spot: [Int],
   } by {
     same_place(a, b, piece, axis, spot.with_item_at(axis, at), other.with_item_at(axis, at))
   }
-
-  one_more_axis(a, piece, axis, spot)
-  one_more_axis(b, piece, axis, other)
 }
 
 // A piece is made of smaller pieces all the way through.
@@ -85,12 +72,8 @@ pub proof fn lowest_spot(kind: Kind, piece: [Span], axes: Int, spot: [Int], lowe
 
   claim kind.has(lowest) and every axis in 0..axes { piece[axis].from < piece[axis].to }
 
-  if axes == 0 {
-    prove lowest == spot
-    no_axes(kind, piece[..axes], spot)
-  } else {
+  if axes == 0 {} else {
     axis = axes - 1
-    one_more_axis(kind, piece, axis, spot)
     lowest_spot(kind, piece, axis, spot.with_item_at(axis, piece[axis].from), lowest)
   }
 }
@@ -102,7 +85,6 @@ proof fn reaches_as_far(kind: Kind, a: [Span], b: [Span], axis: Int, spot: [Int]
 
   claim a[axis].from <= b[axis].from and b[axis].to <= a[axis].to
 
-  one_more_axis(kind, a, axis, spot)
   if b[axis].from < a[axis].from {
     made_of(kind, b, axis + 1, spot, axis, spot.with_item_at(axis, a[axis].from - 1))
   }
@@ -143,9 +125,7 @@ pub proof fn from_any_spot(patch: [Span], boxes: [Region], within: [Span], spot:
 
   corner = corner_of(patch)
   kind = Kind { within, boxes, sample: corner }
-  prove patch[..patch.size] == patch
   made_of(kind, patch, patch.size, corner, 0, spot)
-  no_axes(kind, patch[..0], spot)
   same_place(kind, Kind { within, boxes, sample: spot }, patch, patch.size, corner, spot)
 }
 
@@ -155,7 +135,6 @@ pub proof fn has_its_corner(patch: [Span], boxes: [Region], within: [Span]) {
   claim is_inside(corner_of(patch), patch)
 
   corner = corner_of(patch)
-  prove patch[..patch.size] == patch
   lowest_spot(Kind { within, boxes, sample: corner }, patch, patch.size, corner, corner)
 }
 
@@ -167,6 +146,5 @@ pub proof fn only_one_patch(a: [Span], b: [Span], boxes: [Region], within: [Span
 
   from_any_spot(a, boxes, within, spot)
   from_any_spot(b, boxes, within, spot)
-  prove a[..a.size] == a and b[..a.size] == b
   only_one_piece(Kind { within, boxes, sample: spot }, a, b, a.size, spot)
 }

@@ -136,54 +136,6 @@ proof fn weighs_less(smaller: Int, size: Int) {
 
 // One cell.
 
-proof fn has_all_boxes(cell: Cell, boxes: [Region]) {
-  require cell.depth == 0, cell.partial.size == boxes.size
-  require every at, index in cell.partial { index == at }
-  require every box in boxes { box.spans.size == cell.bounds.spans.size }
-
-  claim cell.has_depths(boxes)
-
-  prove every spot: List<Int> {
-    depth_at(spot, boxes) == depth_among(cell.partial, boxes, spot)
-  } by {
-    prove cell.partial == range_list(0, boxes.size)
-    by_position(boxes, spot, boxes.size)
-    prove boxes[..boxes.size] == boxes
-  }
-}
-
-proof fn by_position(boxes: [Region], spot: [Int], count: Int) {
-  require 0 <= count <= boxes.size
-
-  claim depth_at(spot, boxes[..count]) == depth_among(range_list(0, count), boxes, spot)
-
-  if count > 0 {
-    by_position(boxes, spot, count - 1)
-    prove boxes[..count] == boxes[..count - 1] + [boxes[count - 1]]
-  }
-}
-
-proof fn has_a_face(box: [Span], cell: [Span]) {
-  require meets(box, cell), not is_part_of(cell, box)
-
-  claim any axis, side in cell { has_face_inside(box.get(axis), side) }
-}
-
-spec fn fits_in(slab: Slab, cell: [Span]) -> Bool {
-  0 <= slab.axis < cell.size and cell[slab.axis].covers(slab.span)
-}
-
-proof fn stands_for_its_box(slab: Slab, box: [Span], cell: [Span]) {
-  require box.size == cell.size, 0 <= slab.axis < cell.size
-  require every axis, side in cell { axis == slab.axis or box[axis].covers(side) }
-  require slab.span.from == max(box[slab.axis].from, cell[slab.axis].from)
-  require slab.span.to == min(box[slab.axis].to, cell[slab.axis].to)
-
-  claim every spot: List<Int> {
-    if is_inside(spot, cell) { slab.has(spot) == is_inside(spot, box) }
-  }
-}
-
 proof fn has_every_depth(volumes: [u64], slabs: [Slab], cell: [Span], limit: Int) {
   require are_volumes_of(volumes, slabs, cell, limit)
 
@@ -197,7 +149,6 @@ proof fn has_every_depth(volumes: [u64], slabs: [Slab], cell: [Span], limit: Int
     lists_every_spot(cell, spot)
     depth = counted_depth(slabs, spot, limit)
     prove slab_layer(slabs, cell, limit, depth) > 0
-    prove volumes[depth] > 0
   }
 }
 
@@ -208,7 +159,6 @@ proof fn rules_out_more(spot: [Int], later: [Int], corners: [List<Int>], limit: 
   claim is_ruled_out(later, corners, limit)
 
   prove spot <= later
-  prove every corner in corners { corner <= later or not (corner <= spot) }
 }
 
 proof fn rules_out_the_cell(cell: [Span], corners: [List<Int>], limit: Int) {
@@ -238,12 +188,9 @@ proof fn is_a_corner(state: Search, cell: [Span]) {
       and kind.gives(piece, corner.with_item_at(axis, corner[axis] - 1)))
   } by {
     if piece.size < corner.size and corner_of(piece) == corner[..piece.size] {
-      prove corner[piece.size] == cell[piece.size].from
       not_from_below(state, corner, piece)
     }
   }
-
-  unfold starts_a_patch(kind) 1
 }
 
 proof fn not_from_below(state: Search, corner: [Int], piece: [Span]) {
@@ -260,13 +207,7 @@ proof fn not_from_below(state: Search, corner: [Int], piece: [Span]) {
 
   if not (kind.gives(piece, corner) and kind.gives(piece, below)) { return }
 
-  prove piece[..axis] == piece
-  prove every other in 0..axis { piece[other].from == corner[other] } by {
-    prove corner_of(piece)[other] == corner[..axis][other]
-  }
-
   lowest_spot(kind, piece, axis, below, below)
-  prove depth_at(below, kind.boxes) == depth_at(corner, kind.boxes)
   if is_ruled_out(below, state.shortlist.added, state.shortlist.limit) {
     rules_out_more(below, corner, state.shortlist.added, state.shortlist.limit)
   }
@@ -290,14 +231,12 @@ proof fn takes_in_the_corner(kind: Kind, patch: [Span], piece: [Span]) {
 
   claim is_inside(kind.sample, patch)
 
-  prove patch[..patch.size] == patch and piece[..axis] == piece
   from_any_spot(patch, kind.boxes, kind.within, below)
   same_place(kind, Kind { ..kind, sample: below }, patch, patch.size, below, below)
   made_of(kind, patch, patch.size, below, axis + 1, below)
   made_of(kind, patch, patch.size, below, axis, below)
   only_one_piece(kind, patch, piece, axis, below)
   one_more_axis(kind, patch, axis, below)
-  prove below.with_item_at(axis, kind.sample[axis]) == kind.sample
 }
 
 // The stack.
@@ -306,21 +245,6 @@ proof fn all_below_is_done(state: Search, stack: [Cell], cell: Cell) {
   require state.has_left(stack + [cell])
 
   claim state.is_valid(cell) and state.is_done_below(cell.bounds.spans)
-
-  spans = cell.bounds.spans
-  prove (stack + [cell])[stack.size] == cell
-  prove every axis, side in spans {
-    state.is_done(corner_of(spans).with_item_at(axis, side.from - 1))
-  } by {
-    below = corner_of(spans).with_item_at(axis, side.from - 1)
-    prove not is_inside(below, spans) by { prove below[axis] < side.from }
-    prove every at, other in stack { not is_inside(below, other.bounds.spans) } by {
-      prove (stack + [cell])[at] == other
-      prove is_below(spans, other.bounds.spans)
-    }
-
-    prove not is_pending(below, stack + [cell])
-  }
 }
 
 // Finding more patches undoes nothing.
@@ -348,8 +272,6 @@ proof fn after_settling(before: Search, after: Search, stack: [Cell], cell: Cell
   claim after.has_left(stack) and work_in(stack) < work_in(stack + [cell])
 
   keeps_its_gains(before, after, stack + [cell])
-  prove every at, other in stack { (stack + [cell])[at] == other }
-  prove is_stacked(stack)
 }
 
 proof fn after_cutting(
@@ -377,39 +299,12 @@ proof fn after_cutting(
   claim work_in(stack + [upper] + [lower]) < work_in(stack + [cell])
 
   keeps_its_gains(before, after, stack + [cell])
-  prove every at, other in stack { (stack + [cell])[at] == other }
-  prove every other in stack { after.is_valid(other) }
-  stacking(stack, cell, lower, upper, cut.axis)
   prove every spot: List<Int> {
     if is_pending(spot, stack + [cell]) { is_pending(spot, stack + [upper] + [lower]) }
-  } by {
-    prove if is_inside(spot, spans) {
-      is_inside(spot, lower.bounds.spans) or is_inside(spot, upper.bounds.spans)
-    }
   }
 
-  prove girth(spans) > 0
   weighs_less(girth(lower.bounds.spans), girth(spans))
   weighs_less(girth(upper.bounds.spans), girth(spans))
-}
-
-proof fn stacking(stack: [Cell], cell: Cell, lower: Cell, upper: Cell, axis: Int) {
-  require is_stacked(stack + [cell])
-  require is_part_of(lower.bounds.spans, cell.bounds.spans),
-    is_part_of(upper.bounds.spans, cell.bounds.spans)
-  require 0 <= axis < cell.bounds.spans.size,
-    lower.bounds.spans[axis].to <= upper.bounds.spans[axis].from
-
-  claim is_stacked(stack + [upper] + [lower])
-
-  prove every at, other in stack { (stack + [cell])[at] == other }
-  prove (stack + [cell])[stack.size] == cell
-  prove is_stacked(stack)
-  prove every other in stack { is_below(cell.bounds.spans, other.bounds.spans) }
-  prove every other in stack { is_below(upper.bounds.spans, other.bounds.spans) }
-  prove every other in stack { is_below(lower.bounds.spans, other.bounds.spans) }
-  prove is_below(lower.bounds.spans, upper.bounds.spans)
-  prove is_stacked(stack + [upper])
 }
 
 // The order.
@@ -436,9 +331,6 @@ proof fn in_order(
         == is_ruled_out(spot, corners_of(unsorted), limit)
   }
 
-  permutation_distinct(found, unsorted, patch => patch)
-  permutation_map(found, unsorted, patch => patch.corner())
-  prove are_distinct(found)
   prove every later, patch in found {
     every earlier in 0..later { corner_of(found[earlier].spans) < corner_of(patch.spans) }
   } by {
@@ -446,7 +338,6 @@ proof fn in_order(
     prove other.corner() == corner_of(other.spans) and patch.corner() == corner_of(patch.spans)
     prove corner_of(other.spans) <= corner_of(patch.spans)
     has_its_corner(patch.spans, boxes, within)
-    has_its_corner(other.spans, boxes, within)
     if corner_of(other.spans) == corner_of(patch.spans) {
       only_one_patch(other.spans, patch.spans, boxes, within, corner_of(patch.spans))
     }

@@ -11,10 +11,7 @@ proof fn listed_once(request: Request, list: PatchList, spot: List<Int>) {
 
   claim times_listed(spot, list.patches) == Int(request.wants(spot))
 
-  prove is_listed(spot, list.patches) == request.wants(spot)
-
   at_most_once(request, list, list.patches.size, spot)
-  prove list.patches[..list.patches.size] == list.patches
 }
 
 proof fn at_most_once(request: Request, list: PatchList, count: Int, spot: [Int]) {
@@ -26,7 +23,6 @@ proof fn at_most_once(request: Request, list: PatchList, count: Int, spot: [Int]
 
   last = list.patches[count - 1]
   at_most_once(request, list, count - 1, spot)
-  prove list.patches[..count] == list.patches[..count - 1] + [last]
   if is_inside(spot, last.bounds.spans) {
     prove every at, patch in list.patches[..count - 1] {
       not is_inside(spot, patch.bounds.spans)
@@ -42,7 +38,6 @@ proof fn in_order_apart(request: Request, list: PatchList, earlier: Int, later: 
   spec (a, b) = (list.patches[earlier].bounds.spans, list.patches[later].bounds.spans)
   claim corner_of(a) < corner_of(b) and not (is_inside(spot, a) and is_inside(spot, b))
 
-  prove corner_of(a) < corner_of(b)
   if is_inside(spot, a) and is_inside(spot, b) {
     only_one_patch(a, b, regions_of(request.boxes), request.within, spot)
   }
@@ -57,7 +52,6 @@ proof fn at_its_corner(request: Request, patch: Patch) {
   claim request.wants(corner)
     and are_names_of(patch.boxes, boxes_at(corner, request.boxes), request.boxes)
 
-  prove corner == corner_of(patch.bounds.spans)
   has_its_corner(patch.bounds.spans, regions_of(request.boxes), request.within)
 }
 
@@ -88,11 +82,7 @@ proof fn not_passed_over(a: Request, first: PatchList, b: Request, second: Patch
   }
 
   if first.patches.find_where(patch => is_inside(corner, patch.bounds.spans)) is some(other) {
-    prove at <= other
-    prove corner_of(first.patches[other].bounds.spans) <= corner
     if at < other { in_order_apart(a, first, at, other, corner) }
-  } else {
-    prove not is_listed(corner, first.patches)
   }
 }
 
@@ -110,9 +100,7 @@ proof fn start_alike(a: Request, first: PatchList, b: Request, second: PatchList
   not_passed_over(a, first, b, second, at)
   not_passed_over(b, second, a, first, at)
   (mine, other) = (first.patches[at], second.patches[at])
-  at_its_corner(a, mine)
   at_its_corner(b, other)
-  prove mine.bounds.corner() == other.bounds.corner()
   only_one_patch(
     mine.bounds.spans,
     other.bounds.spans,
@@ -120,7 +108,6 @@ proof fn start_alike(a: Request, first: PatchList, b: Request, second: PatchList
     a.within,
     mine.bounds.corner(),
   )
-  prove mine.boxes == other.boxes
 }
 
 proof fn is_the_start(unlimited: Request, full: PatchList, limited: Request, start: PatchList) {
@@ -134,12 +121,7 @@ proof fn is_the_start(unlimited: Request, full: PatchList, limited: Request, sta
   shared = min(full.patches.size, start.patches.size)
   start_alike(unlimited, full, limited, start, shared)
   if shared < start.patches.size { not_passed_over(unlimited, full, limited, start, shared) }
-  if shared < full.patches.size {
-    not_passed_over(limited, start, unlimited, full, shared)
-  } else {
-    prove start.patches == full.patches
-    prove every spot: List<Int> { limited.wants(spot) == unlimited.wants(spot) }
-  }
+  if shared < full.patches.size { not_passed_over(limited, start, unlimited, full, shared) }
 }
 
 proof fn volumes_add_up(request: Request, patches: [Patch]) {
@@ -153,7 +135,6 @@ proof fn volumes_add_up(request: Request, patches: [Patch]) {
   volumes_add_up(request, rest)
   lies_within(request, last)
   spots_of_part(last.bounds.spans, request.within)
-  prove patches == rest + [last]
   prove exact_volume(last.bounds.spans)
     == spots_of(request.within).count(spot => is_inside(spot, last.bounds.spans))
   prove every spot in spots_of(request.within) {
@@ -184,7 +165,6 @@ proof fn listed_with_box(request: Request, patches: [Patch], spot: List<Int>, in
 
   indexes = boxes_at(spot, request.boxes)
   prove range_list(0, request.boxes.size)[index] == index
-  prove indexes.has(index) == is_in_box
   prove every patch in patches {
     if is_inside(spot, patch.bounds.spans) {
       patch.boxes.any(box => box.index == index) == is_in_box
