@@ -20,7 +20,8 @@ fn main() {
 }
 ```
 
-demo/main.stet checks a hall's bookings. Build it with `stet build demo/main.stet -o tmp/demo`.
+demo/main.stet checks a hall's bookings, and lists its clashes and free stretches. Build it with
+`stet build demo/main.stet -o tmp/demo`.
 
 | Call | What it returns |
 |-|-|
@@ -96,7 +97,7 @@ after the limit. Where it meets a new patch, it grows it whole from its lowest c
 
 | Boxes | What's listed | Time |
 |-|-|-:|
-| 200,000 bookings in 200 bays | All that's free, or all the clashes | 0.5 to 1.5 s |
+| 200,000 bookings in 200 bays | All that's free, or all the clashes | 1 to 2 s |
 | 200 large ones in 6D | The first ten free patches, or clashes | 0.01 s |
 | 100,000 small ones in 3D | All that's free, which is a million patches | 40 s |
 
@@ -123,6 +124,19 @@ of spots (exact.stet and spots.stet), and use none of the measuring code to do s
 - A box or region is refused just when it has no axes or a `from` beyond its `to`, and otherwise has
   the bounds that it was given. Its `volume()` is exact, and fails just when it's too large.
 
+For `list_patches`, the claims define a patch by the joining steps above (joining.stet).
+
+- Each patch has just the shape that those steps give. It's inside the region, has some volume and a
+  wanted depth, and names exactly the boxes that cover it, in order and with their labels.
+- With no limit, each spot of the region whose depth is wanted lies in exactly one patch, and no
+  other spot lies in any. The patches of one depth add up to the report's layer, or at depth 0 to
+  what the union leaves of the region. Those of depth 1 that name a box add up to its share.
+- The patches are sorted by lowest corner. A limited list is the start of the full one, as long as
+  the limit allows, and `has_more` is true just when some were left out.
+- It fails with `InvalidRequest` just when a depth or the limit is negative or the depths are
+  reversed, and otherwise with `MixedDimensions` just when the numbers of axes differ. It has the
+  same default region as `measure`. It ends, and never panics unless the stack runs out.
+
 The public calls' claims are in boxunion.stet and region.stet, and those that relate one answer to
 another are in proved.stet.
 
@@ -140,9 +154,11 @@ or `Region` field by field with invalid bounds, or `uncovered_volume()` with a n
 - That no call cuts up a grid of slabs, even with a few other boxes in it, which would take far too
   long. The times above are measured by hand.
 - That 20,000 boxes in a staircase, or two in 300 dimensions, fit in the stack.
-- Which box or axis a failure names, and its message.
+- That a limit spares the work of the patches that it leaves out.
+- Which box, axis or part of a request a failure names, and its message.
 
 Tests also check the proved answers by other means, in case a claim says the wrong thing. They
 compare the volumes with a slow model that uses big integers, on random scenes in up to five
 dimensions. On up to 50,000 boxes, test/large.stet checks that the answers agree with each other,
-and works out a sample of the shares by carving the other boxes away.
+and works out a sample of the shares by carving the other boxes away. The same model joins its cells
+into patches, and test/large_lists.stet checks the patches of 200,000 bookings against the report.
