@@ -1,14 +1,19 @@
 # Notes
 
 ## Open questions
-None.
+- Is 99 right for a region that's at least 99.5% covered, but not all of it? The ticket "Say what
+  percentage is covered" would round that to 100 and call it "fully covered", which breaks rule 4:
+  a hall with 199 of its 200 bay-hours booked still has one free. So just those reports give 99 and
+  "99% covered". The number is held back along with the line, since a caller would take 100 to mean
+  that nothing is left.
 
 ## Rules that must always hold
 1. Every volume is exact. One that's too large is reported, and never wraps or gets rounded.
 2. Each covered spot is counted once, under the number of boxes that cover it, so the totals by
    depth add up to the union.
 3. Removing a box lowers the union by exactly its sole contribution.
-4. A region is declared covered only when no volume is left over.
+4. A region is declared covered only when no volume is left over. That goes for a percentage of 100
+   and the line "fully covered" too.
 5. A spot that's reported as uncovered is inside the region, and in no box.
 6. Boxes that merely touch never count as overlapping.
 7. With no limit, each spot of the region whose depth is wanted lies in exactly one patch, and no
@@ -16,6 +21,8 @@ None.
 8. A patch names exactly the boxes that cover it.
 9. A limited list of patches is the start of the full one, and says that patches were left out just
    when some were.
+10. The percentage is less than one point from the true figure, for a region of any size.
+11. Within a given region, adding a box never lowers the percentage.
 
 ## Other rules
 The owner has decided these five:
@@ -34,6 +41,14 @@ Measuring:
 - Labels needn't be unique. Two boxes with one label are still two boxes, each with its own share.
 - The layers run from depth 1 to the deepest that occurs, and include those with no volume.
 - Which uncovered spot is reported isn't specified, but the same input always gives the same one.
+
+The percentage and the status line:
+- The percentage is the union as a part of the report's region, from 0 to 100. It's rounded to the
+  nearest whole number, and a half upward, but is at most 99 while any volume is left over.
+- A region with no volume gives 100. One that's less than 0.5% covered gives 0.
+- The status line is just that number and "% covered", or "fully covered" at 100.
+- Neither fails for any report that measuring returns. One that a caller has built or changed gets
+  no particular answer.
 
 Listing patches:
 - A patch is a box-shaped part of the region, with some volume, whose spots are all covered by the
