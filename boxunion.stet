@@ -82,6 +82,19 @@ pub fn Report.uncovered_volume(self) -> Int fails Overflow {
   Int.of(whole - @union) else fail Overflow {}
 }
 
+// Returns the union as a percentage of the region. It's rounded to the nearest, and a half upward,
+// except that it's only 100 when no volume is left over.
+pub fn Report.percent_covered(self) -> Int {
+  require @union >= 0
+
+  // A union fits in an Int, so it's far below half a percent of a region that's this large.
+  whole = @within.wide_volume() else return 0
+  if @union >= whole { return 100 }
+
+  nearest = (100 * i128(@union) + whole / 2) / whole
+  min(Int(nearest), 99)
+}
+
 // Works out everything. If you only need a part of it, the functions below can be much faster.
 pub fn measure(boxes: [LabeledBox], within: Region? = none) -> Report
     fails MixedDimensions | Overflow {

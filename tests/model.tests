@@ -80,6 +80,26 @@ pub fn volume_where(cells: [Cell], wanted: fn([Int]) -> Bool) -> Int? {
   total.to_int()
 }
 
+// The covered cells as a percentage of them all. A half is rounded upward, but it's never 100 while
+// some cell is uncovered.
+pub fn percent_of(cells: [Cell]) -> Int {
+  if cells.all(cell => cell.covering.size > 0) { return 100 }
+
+  var covered = Integer.from_int(0), whole = Integer.from_int(0)
+  for cell in cells {
+    whole = whole.add(cell.volume)
+    if cell.covering.size > 0 { covered = covered.add(cell.volume) }
+  }
+
+  // Each point is earned by reaching the half below it.
+  var percent = 0
+  while percent < 99 and covered.mul_int(200).compare(whole.mul_int(2 * percent + 1)) >= 0 {
+    percent += 1
+  }
+
+  percent
+}
+
 // The numbers that a scene's bounds are drawn from. With only a few, boxes often touch or coincide.
 // A crowded scene has more of them, and more boxes, so that it's divided many times over.
 pub type Scale = small | crowded | huge

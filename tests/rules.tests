@@ -3,7 +3,7 @@ import boxunion {
   NamedBox, Overflow, Patch, PatchList, Region, find_gap, list_patches, measure, sole_shares,
   union_volume,
 }
-import ./model { Scale, random_scene, volume_where }
+import ./model { Scale, percent_of, random_scene, volume_where }
 
 test "every volume is the model's, and overflows just when the union does" (
   seed: Int,
@@ -89,6 +89,19 @@ test "the default region has all of every box, and no room to spare" (seed: Int)
     expect side.from == solid.map(box => box.bounds.spans[axis].from).min()
     expect side.to == solid.map(box => box.bounds.spans[axis].to).max()
   }
+}
+
+test "the percentage is the model's, and no box that's added lowers it" (seed: Int, scale: Scale) {
+  scene = random_scene(seed, scale)
+  cells = scene.cells()
+  if volume_where(cells, covering => covering.size > 0) is none { return }
+
+  percents = List.filled_by(scene.boxes.size + 1, count => {
+    measure(scene.boxes[..count], scene.within).percent_covered()
+  })
+
+  expect percents.last() == percent_of(cells)
+  expect percents.is_sorted()
 }
 
 type Depth = Int where 0 <= it <= 4
