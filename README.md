@@ -14,6 +14,8 @@ fn main() {
   report = measure(boxes, within: Region([(0, 6), (0, 6)]))
 
   Console.print("{report.union}")  // 28
+  Console.print("{report.percent_covered()}")  // 78
+  Console.print(report.status_line())  // 78% covered
   for layer in report.layers { Console.print("{layer.depth}: {layer.volume}") }  // 1: 24, 2: 4
   for share in report.shares { Console.print("{share.label}: {share.volume}") }  // 12 each
   if report.gap is some(spot) { Console.print("{spot}") }  // [0, 4]
@@ -25,7 +27,7 @@ demo/main.stet checks a hall's bookings, and lists its clashes and free stretche
 
 | Call | What it returns |
 |-|-|
-| `measure(boxes, within)` | A report with `union`, `layers`, `shares`, `gap`, `is_covered()` and `uncovered_volume()` |
+| `measure(boxes, within)` | A report with `union`, `layers`, `shares`, `gap`, `is_covered()`, `uncovered_volume()`, `percent_covered()` and `status_line()` |
 | `union_volume(boxes, within)` | Just the union's volume |
 | `sole_shares(boxes, within)` | Just what each box covers alone, in the order of the boxes |
 | `find_gap(boxes, within)` | Just an uncovered spot, or none if the region is covered |
@@ -39,6 +41,9 @@ demo/main.stet checks a hall's bookings, and lists its clashes and free stretche
 - Bounds can be any Ints. A call fails with `Overflow` just when the union is more than 2^63 - 1,
   however large the region is. `find_gap` and `list_patches` never overflow, and
   `uncovered_volume()` does when its own answer is too large.
+- `percent_covered()` is the union as a part of the region, from 0 to 100. It's rounded to the
+  nearest, and a half upward, but it's only 100 when nothing is left over, so 199 of 200 gives 99.
+  `status_line()` reads like "88% covered", or "fully covered" at 100. Neither ever overflows.
 - Making a box or region fails with `InvalidBounds` if it has no axes, or a `from` beyond its `to`.
   A call fails with `MixedDimensions` if the boxes and region differ in their number of axes.
 

@@ -95,6 +95,12 @@ pub fn Report.percent_covered(self) -> Int {
   min(Int(nearest), 99)
 }
 
+// Returns a line that's ready to show, such as "88% covered", or "fully covered" at 100.
+pub fn Report.status_line(self) -> Text {
+  percent = @percent_covered()
+  if percent == 100 { "fully covered" } else { "{percent}% covered" }
+}
+
 // Works out everything. If you only need a part of it, the functions below can be much faster.
 pub fn measure(boxes: [LabeledBox], within: Region? = none) -> Report
     fails MixedDimensions | Overflow {

@@ -12,6 +12,7 @@ fn main() {
 
   report = measure(bookings, opening_hours)
   Console.print("{report.union} bay-hours are booked, and {report.uncovered_volume()} are free")
+  Console.print(report.status_line())
   for layer in report.layers {
     Console.print("  {layer.volume} with {layer.depth.with_noun("booking")}")
   }

@@ -6,6 +6,7 @@ test "the demo reports on the hall" {
   expect code == 0
   expect stdout.out.utf8_lossy().lines() == [
     "28 bay-hours are booked, and 4 are free",
+    "88% covered",
     "  21 with 1 booking",
     "  6 with 2 bookings",
     "  1 with 3 bookings",

@@ -1,4 +1,4 @@
-// Percentages that were worked out by hand.
+// Percentages and status lines that were worked out by hand.
 import boxunion { LabeledBox, Overflow, Region, Report, measure }
 
 const least = Int.min_value()
@@ -19,7 +19,7 @@ test "28 of the hall's 32 bay-hours are 88%" {
     LabeledBox("quiz", [(13, 14), (1, 3)]),
   ]
   report = measure(bookings, Region([(9, 17), (0, 4)]))
-  expect report.percent_covered() == 88
+  expect report.percent_covered() == 88 and report.status_line() == "88% covered"
 }
 
 test "a percentage is rounded to the nearest, and a half upward" {
@@ -27,15 +27,17 @@ test "a percentage is rounded to the nearest, and a half upward" {
   expect part_of_line(2, 3).percent_covered() == 67
   expect part_of_line(1, 200).percent_covered() == 1
   expect part_of_line(1, 201).percent_covered() == 0
+  expect part_of_line(1, 201).status_line() == "0% covered"
 }
 
 test "boxes that fill the region give 100" {
   report = measure([box([(0, 5)]), box([(5, 10)])], Region([(0, 10)]))
-  expect report.percent_covered() == 100
+  expect report.percent_covered() == 100 and report.status_line() == "fully covered"
 }
 
 test "a region with anything left over is never rounded up to 100" {
   expect part_of_line(199, 200).percent_covered() == 99
+  expect part_of_line(199, 200).status_line() == "99% covered"
   expect part_of_line(most - 1, most).percent_covered() == 99
   expect measure([box([(0, most)])], Region([(-1, most)])).percent_covered() == 99
 }
@@ -51,7 +53,7 @@ test "with no region, it's a part of the default one" {
 
 test "no boxes cover none of a region" {
   report = measure([], Region([(0, 4), (0, 4)]))
-  expect report.percent_covered() == 0
+  expect report.percent_covered() == 0 and report.status_line() == "0% covered"
 }
 
 test "a region with no volume gives 100" {
@@ -85,5 +87,5 @@ test "the largest union is half a percent of 200 times as much, and no more" {
 
 test "a box is 0% of all of space" {
   report = measure([box(List.filled(3, (0, 1_000)))], Region(List.filled(3, (least, most))))
-  expect report.percent_covered() == 0
+  expect report.percent_covered() == 0 and report.status_line() == "0% covered"
 }

@@ -22,6 +22,7 @@ test "every volume is the model's, and overflows just when the union does" (
   expect report.union == union and union_volume(scene.boxes, scene.within) == union
 
   expect report.is_covered() == cells.all(cell => cell.covering.size > 0)
+  expect report.is_covered() == (report.status_line() == "fully covered")
   if volume_where(cells, covering => covering.is_empty()) is some(left) {
     expect report.uncovered_volume() == left
   } else {
