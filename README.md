@@ -124,6 +124,12 @@ of spots (exact.stet and spots.stet), and use none of the measuring code to do s
   none, every spot of the region is in some box.
 - In a report from `measure`, `uncovered_volume()` is the number of the region's spots that are in
   no box, and fails just when that's too large. `is_covered()` is true just when that number is 0.
+- In a report from `measure`, `percent_covered()` is 100, and `status_line()` is "fully covered",
+  just when every spot of the region is in some box. Otherwise the percentage is rounded to the
+  nearest, a half upward, and held to at most 99, and the line is that number and "% covered". Both
+  end, and never panic.
+- The percentage is less than one point from the true figure, for a region of any size. Within a
+  given region, adding a box never lowers it.
 - `overlaps` is true just when two regions share a spot, so never when they merely touch. If no two
   boxes do more than touch, the report has no layer deeper than 1.
 - A box or region is refused just when it has no axes or a `from` beyond its `to`, and otherwise has
@@ -153,7 +159,8 @@ another are in proved.stet.
 
 ## What's checked at run time
 `has` and `overlaps` panic if their argument has another number of axes. So does building a `Span`
-or `Region` field by field with invalid bounds, or `uncovered_volume()` with a negative `union`.
+or `Region` field by field with invalid bounds, or asking for `uncovered_volume()`,
+`percent_covered()` or `status_line()` with a negative `union`.
 
 ## What's only tested
 - That no call cuts up a grid of slabs, even with a few other boxes in it, which would take far too

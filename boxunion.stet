@@ -87,6 +87,10 @@ pub fn Report.uncovered_volume(self) -> Int fails Overflow {
 pub fn Report.percent_covered(self) -> Int {
   require @union >= 0
 
+  claim is_percentage(result, @union, exact_volume(@within.spans))
+  claim never panics
+  claim terminates
+
   // A union fits in an Int, so it's far below half a percent of a region that's this large.
   whole = @within.wide_volume() else return 0
   if @union >= whole { return 100 }
@@ -97,6 +101,13 @@ pub fn Report.percent_covered(self) -> Int {
 
 // Returns a line that's ready to show, such as "88% covered", or "fully covered" at 100.
 pub fn Report.status_line(self) -> Text {
+  require @union >= 0
+
+  claim result
+    == if @percent_covered() == 100 { "fully covered" } else { "{@percent_covered()}% covered" }
+  claim never panics
+  claim terminates
+
   percent = @percent_covered()
   if percent == 100 { "fully covered" } else { "{percent}% covered" }
 }
@@ -425,6 +436,16 @@ pub spec fn is_right_about_gaps(gap: List<Int>?, boxes: [LabeledBox], within: Re
       }
     }
   }
+}
+
+// It's 100 just when the part is all there is. Otherwise the true figure is at most half a point
+// below it, and less than half a point above it unless it's been held at 99.
+pub spec fn is_percentage(percent: Int, part: Int, whole: Int) -> Bool {
+  if part >= whole { return percent == 100 }
+
+  0 <= percent <= 99
+    and (2 * percent - 1) * whole <= 200 * part
+    and (percent == 99 or 200 * part < (2 * percent + 1) * whole)
 }
 
 // What `list_patches` was asked for, once its region is known.

@@ -74,6 +74,46 @@ pub proof fn covered_means_nothing_is_left(boxes: [LabeledBox], within: Region?)
   }
 }
 
+// The true figure is 100 * covered / whole, so both sides are multiplied by `whole`.
+pub proof fn the_percentage_is_less_than_a_point_off(boxes: [LabeledBox], within: Region?) {
+  claim if measure(boxes, within) returns report {
+    covered = exact_union(regions_of(boxes), report.within.spans)
+    whole = exact_volume(report.within.spans)
+    percent = report.percent_covered()
+    if whole == 0 { percent == 100 } else { -whole < percent * whole - 100 * covered < whole }
+  }
+}
+
+// The box may be added anywhere in the list.
+pub proof fn adding_a_box_never_lowers_the_percentage(
+  boxes: [LabeledBox],
+  within: Region,
+  added: Int,
+) {
+  require 0 <= added < boxes.size
+
+  claim if measure(boxes.without(added), within) returns before
+      and measure(boxes, within) returns after {
+    before.percent_covered() <= after.percent_covered()
+  }
+
+  prove regions_of(boxes.without(added)) == regions_of(boxes).without(added)
+
+  removal_loses_share(regions_of(boxes), within.spans, added)
+}
+
+pub proof fn fully_covered_means_nothing_is_left(boxes: [LabeledBox], within: Region?) {
+  claim if measure(boxes, within) returns report {
+    left = exact_layer(regions_of(boxes), report.within.spans, 0)
+    (report.percent_covered() == 100) == (left == 0)
+      and (report.status_line() == "fully covered") == (left == 0)
+  }
+
+  if measure(boxes, within) returns report {
+    union_leaves_the_rest(regions_of(boxes), report.within.spans)
+  }
+}
+
 // Whether, on some axis, one box ends before the other begins or just where it does.
 spec fn at_most_touch(a: Region, b: Region) -> Bool {
   any axis in 0..min(a.spans.size, b.spans.size) {
