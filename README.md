@@ -111,10 +111,10 @@ These hold for any boxes, in any number of dimensions. The claims define a volum
 of spots (exact.stet and spots.stet), and use none of the measuring code to do so.
 
 - The union, each layer and each share are exact. The layers run from depth 1 to the deepest that
-  occurs, and each share has its own box's label and position.
+  occurs. The shares are in the order of the boxes, and each has its box's label.
 - `measure`, `union_volume` and `sole_shares` fail with `MixedDimensions` just when the numbers of
-  axes differ, and otherwise with `Overflow` just when the union is too large. `find_gap` fails only
-  in the first case. All four end, and never panic unless the stack runs out.
+  axes differ, and otherwise with `Overflow` just when the union is too large. `find_gap` fails just
+  when the numbers of axes differ. All four end, and never panic unless the stack runs out.
 - With no region given, nothing that a box covers is left out. The report's region is the smallest
   around the boxes that have any volume, and has no volume if none of them does. It has as many axes
   as the boxes, or just one if there are no boxes.
@@ -124,10 +124,9 @@ of spots (exact.stet and spots.stet), and use none of the measuring code to do s
   none, every spot of the region is in some box.
 - In a report from `measure`, `uncovered_volume()` is the number of the region's spots that are in
   no box, and fails just when that's too large. `is_covered()` is true just when that number is 0.
-- In a report from `measure`, `percent_covered()` is 100, and `status_line()` is "fully covered",
-  just when every spot of the region is in some box. Otherwise the percentage is rounded to the
-  nearest, a half upward, and held to at most 99, and the line is that number and "% covered". Both
-  end, and never panic.
+- A report from `measure` gives 100 percent and "fully covered" just when nothing is left uncovered.
+  Any other percentage is rounded to the nearest, a half upward, but is at most 99. Its status line
+  is that number and "% covered". Both calls end, and never panic.
 - The percentage is less than one point from the true figure, for a region of any size. Within a
   given region, adding a box never lowers it.
 - `overlaps` is true just when two regions share a spot, so never when they merely touch. If no two
@@ -152,10 +151,11 @@ The public calls' claims are in boxunion.stet and region.stet, and those that re
 another are in proved.stet.
 
 ### Where the proofs stop
-- They say nothing about time, memory or the depth of the stack.
+- They say nothing about time, memory or the depth of the stack. A call that's proved to end can
+  still take minutes, even with a small limit.
 - They take Stet's own libraries on trust, such as its sorting and its choice of a median.
-- A `Report`'s fields are public. In one that you build or change yourself, `uncovered_volume()` is
-  just the region's volume less whatever `union` holds.
+- A `Report`'s fields are public. If you build or change one yourself, its methods trust those
+  fields, so it can say "fully covered" when it isn't.
 
 ## What's checked at run time
 `has` and `overlaps` panic if their argument has another number of axes. So does building a `Span`
@@ -164,9 +164,11 @@ or `Region` field by field with invalid bounds, or asking for `uncovered_volume(
 
 ## What's only tested
 - That no call cuts up a grid of slabs, even with a few other boxes in it, which would take far too
-  long. The times above are measured by hand.
+  long. `list_patches` breaks this rule on some grids (REVIEWS.md, bug 1). The times above are
+  measured by hand, and other shapes of the same size can take far longer (bug 3).
 - That 20,000 boxes in a staircase, or two in 300 dimensions, fit in the stack.
-- That a limit spares the work of the patches that it leaves out.
+- That a limit spares the work of the patches that it leaves out. Even so, the first few can take
+  minutes in a region that's larger than a grid (REVIEWS.md, bug 2).
 - Which box, axis or part of a request a failure names, and its message.
 
 Tests also check the proved answers by other means, in case a claim says the wrong thing. They
