@@ -55,3 +55,69 @@ README.md or NOTES.md names each of these gaps.
   negative `union`, `status_line()` panics.
 - Nothing limits the work or the stack. `measure` takes 23 s on the staircase of bug 3, and
   `union_volume` of two boxes with 1,000,000 axes runs out of stack and ends the program.
+
+## 2027-01-09, second review, at 53e7a29
+I found no wrong answer. I found five more kinds of input that take minutes where seconds would do.
+The first is in `union_volume` and `sole_shares`, and the others are in `list_patches`.
+
+### What I tried
+Every call was made from a separate program that adds the package. The first review checked the
+answers against a model, so I searched for slow inputs, and then made the slowest ones plain.
+- Times on 11,000 random grids of plates, bins and thresholds, some with one grid inside another,
+  and on 1,700 scenes of up to 20,000 boxes, with several depths and limits.
+- The sizes that the ticket for `list_patches` names. The first ten free patches or clashes took at
+  most 9 s on over 20,000 scenes of 200 boxes in 6D. Listing 200,000 bookings took at most 25 s in
+  eleven layouts, such as with leases, with nightly closures, in one bay, and with each booking twice.
+- README.md's two examples, the demo, each failure's message, and the largest Int as a depth and a
+  limit. All were right.
+
+### Bugs, worst first
+Bounds, and the ranges of i, are written from..to, without the "to".
+
+**1. `union_volume` and `sole_shares` take over nine minutes on a grid that `measure` does at once.**
+- Input, in 6D: 1,250 plates in the block 0..2000 × 0..100 × … × 0..100. Each is 2i..2i+1 on one axis
+  and spans the block on the rest, with i in 0..1000 for the first axis, and in 0..50 for each other.
+  Call `union_volume(boxes, region)`, where the region is the block with -1..2000 on the first axis.
+- Right: 19,687,500,000,000, at once. README.md says that no call cuts up a grid of slabs, and that a
+  narrower call is usually much faster. `measure` gives that union in under 0.01 s, and so does
+  `union_volume` if the region is just the block.
+- Seen: no answer when I stopped it after 560 s, and none from `sole_shares`. It's the same with no
+  region and one more box, -1..0 × 0..1 × … × 0..1. With 500 plates (400 on the first axis and 20 on
+  each other, in a block of 800 × 40 × … × 40), each call gives the right answer after 30 s.
+
+**2. One patch beside a deep pile takes two minutes in 2D.**
+- Input: 40,000 overlapping boxes in one of two bays, 0..1 × i..i+40000 for each i in 0..40000. Call
+  `list_patches(boxes, region, 0, 0, limit: 1)`, with the region 0..2 × 0..80000.
+- Right: the patch 0..2 × 79999..80000 and `has_more`, at once, since there are just two free
+  patches. With the two axes swapped, the call takes 0.01 s, and so does `measure` as they are.
+- Seen: the right answer after 110 s. In the region 0..2 × 0..79999, which has one free patch, even a
+  limit of 0 takes 113 s. The time grows about as the square of the boxes.
+- A staircase does it too: 0..i × 0..n+1-i for each i in 1..n+1, in the region -1..n+1 on both axes.
+  The first free patch takes 13 s for n = 20,000, and over 60 s for 40,000. With 0..n+1 it's 0.02 s.
+
+**3. Listing the 5,970 free patches of 200 large boxes in 6D takes four minutes.**
+- Input: 200 cubes, each i..i+800 on all six axes, for i in 0..200. Call
+  `list_patches(boxes, none, 0, 0)`.
+- Right: seconds, as the list is short. This input's 5,952 patches of depth 1 take 4 s.
+- Seen: 246 s. It's 37 s for the first 100 cubes and 6 s for 50, so the time grows almost as the cube
+  of the list's length. With all 200, a limit of 1,000 takes 11 s.
+
+**4. Boxes that lie inside another make the first ten free patches take minutes.**
+- Input, in 6D: 999 boxes, each 0..5000 on the first axis and i..i+4000 on the other five, for i in
+  1..1000. Add one that's 0..5000 on every axis, and so holds them all. Call
+  `list_patches(boxes, region, 0, 0, limit: 10)`, with -1..5001 on every axis.
+- Right: the same ten patches as for the last box alone, in seconds at most. That box alone takes
+  under 0.01 s, and so do the other 999 without it.
+- Seen: those ten patches after 157 s. The same shape with 200 boxes takes 6 s.
+
+**5. Asking for a depth that a grid of thresholds doesn't have takes three minutes.**
+- Input, in 6D: for each axis and each c in 1..200, two boxes that are 0..c and c..200 on that axis,
+  and 0..200 on the rest. Add four tiles, which are 0..200 on the first four axes, and either 0..10 or
+  10..200 on each of the last two. Call `list_patches(boxes, none, 1196, limit: 0)`.
+- Right: no patches and no `has_more`, at once. Every spot has depth 1,195, and README.md says that
+  no call cuts up a grid of slabs. With 100 in place of each 10, the call takes 0.01 s, and `measure`
+  takes less than that either way.
+- Seen: the right answer after 179 s.
+
+### For the owner to decide
+I have nothing to add to the first review's list.
