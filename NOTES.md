@@ -1,11 +1,7 @@
 # Notes
 
 ## Open questions
-- Is 99 right for a region that's at least 99.5% covered, but not all of it? The ticket "Say what
-  percentage is covered" would round that to 100 and call it "fully covered", which breaks rule 4:
-  a hall with 199 of its 200 bay-hours booked still has one free. So just those reports give 99 and
-  "99% covered". The number is held back along with the line, since a caller would take 100 to mean
-  that nothing is left.
+None.
 
 ## Rules that must always hold
 1. Every volume is exact. One that's too large is reported, and never wraps or gets rounded.
@@ -25,13 +21,15 @@
 11. Within a given region, adding a box never lowers the percentage.
 
 ## Other rules
-The owner has decided these five:
+The owner has decided these six:
 - With no region given, the region is the smallest box around all the boxes.
 - A volume is an Int, so the largest is 2^63 - 1.
 - Measuring no boxes with no region succeeds. It reports an empty region with one axis, and calls
   that covered.
 - A `Report`'s fields are public, though a caller who changes them can make it lie.
 - There's no limit on the number of dimensions, or on a call's work.
+- A region with any volume left over gives a percentage of at most 99, so 199 of 200 reads
+  "99% covered".
 
 Measuring:
 - A box with `from == to` on some axis is allowed. It covers nothing, has a share of 0, and doesn't
