@@ -2,22 +2,11 @@
 // these tests also rely on the limit that `stet test` puts on a test's work.
 import boxunion { LabeledBox, Region, find_gap, list_patches, measure, sole_shares, union_volume }
 import random
+import ./shapes { Bounds, plates_in }
 
 const side = 1_000
 
-// Every other position on each axis has a plate.
-fn even_grid(dimensions: Int) -> List<LabeledBox> {
-  var plates = List<LabeledBox>()
-  for axis in 0..dimensions {
-    for at in 0..side by 2 {
-      var bounds = List.filled(dimensions, (0, side))
-      bounds[axis] = (at, at + 1)
-      plates.push(LabeledBox("plate", bounds))
-    }
-  }
-
-  plates
-}
+fn even_grid(dimensions: Int) -> List<LabeledBox> { plates_in(List.filled(dimensions, (0, side))) }
 
 test "a box in a grid doesn't make the union or the shares cut the grid up" {
   boxes = even_grid(6) + [LabeledBox("cube", List.filled(6, (110, 890)))]
@@ -57,7 +46,20 @@ test "a grid that's seen end on isn't cut up to grow the patch in front of it" {
     == [Region([(0, 1), (0, side), (0, side), (0, side), (0, side), (0, 1)])]
 }
 
-type Bounds = List<(Int, Int)>
+test "a margin beside a grid that's finer on one axis doesn't make the union cut it up" {
+  block = [(0, 2_000)] + List.filled(5, (0, 100))
+  plates = plates_in(block)
+  shares = List.filled(1_000, 312_500_000) + List.filled(250, 6_250_000_000)
+
+  within = Region([(-1, 2_000)] + block[1..])
+  expect union_volume(plates, within) == 19_687_500_000_000
+  expect sole_shares(plates, within).map(share => share.volume) == shares
+
+  // A small box stretches the default region in the same way.
+  boxes = plates + [LabeledBox("small", [(-1, 0)] + List.filled(5, (0, 1)))]
+  expect union_volume(boxes) == 19_687_500_000_001
+  expect sole_shares(boxes).map(share => share.volume) == shares + [1]
+}
 
 // A plate spans the space on every axis but its own.
 type Plate { axis: Int, from: Int, to: Int }
