@@ -61,26 +61,42 @@ test "a margin beside a grid that's finer on one axis doesn't make the union cut
   expect sole_shares(boxes).map(share => share.volume) == shares + [1]
 }
 
-// A plate spans the space on every axis but its own.
+// A plate spans the grid's block on every axis but its own.
 type Plate { axis: Int, from: Int, to: Int }
 
-type Grid { dimensions: Int, plates: List<Plate>, others: List<Bounds> }
+type Grid { dimensions: Int, block: Bounds, plates: List<Plate>, others: List<Bounds> }
 
 // Loose boxes lie anywhere. Tiles cover the space, so a search for a gap has to look everywhere.
 type Others = loose | tiles
 
-fn random_grid(seed: Int, others: Others) -> Grid {
+// An even grid fills the space. An inset one has a margin on some sides, and an axis that's finer
+// than the rest.
+type Layout = even | inset
+
+fn random_grid(seed: Int, others: Others, layout: Layout) -> Grid {
   var rng = random.new(seed)
   dimensions = rng.between(3, 6)
+  var block = List.filled(dimensions, (0, side)), axes = List.filled_by(dimensions, axis => axis)
+  if layout == :inset {
+    for _ in 0..rng.between(1, dimensions) {
+      block[rng.below(dimensions)] = (rng.below(3), side - rng.below(3))
+    }
+
+    axes.grow_by(rng.below(4 * dimensions), rng.below(dimensions))
+  }
+
   thickest = rng.between(1, 8)
   plates = List.filled_by(rng.between(600, 1_200), _ => {
-    from = rng.below(side)
-    Plate { axis: rng.below(dimensions), from, to: min(side, from + rng.between(1, thickest)) }
+    axis = axes[rng.below(axes.size)]
+    (first, last) = block[axis]
+    from = rng.between(first, last - 1)
+    Plate { axis, from, to: min(last, from + rng.between(1, thickest)) }
   })
 
   count = rng.between(4, 6)
   Grid {
     dimensions,
+    block,
     plates,
     others: match others {
       :loose => List.filled_by(count, _ => random_box(edit rng, dimensions))
@@ -118,7 +134,7 @@ fn Grid.space(self) -> Bounds { List.filled(@dimensions, (0, side)) }
 // The other boxes come first, and then the plates.
 fn Grid.boxes(self) -> List<LabeledBox> {
   @others.map(bounds => LabeledBox("other", bounds)) + @plates.map(plate => {
-    var bounds = @space()
+    var bounds = copy @block
     bounds[plate.axis] = (plate.from, plate.to)
     LabeledBox("plate", bounds)
   })
@@ -138,11 +154,12 @@ fn Grid.without(self, index: Int) -> Grid {
 // Works out the uncovered volume without dividing space, and calls nothing of the package's.
 fn Grid.volume_left(self) -> Int {
   var is_bare = List.filled(@dimensions, List.filled(side, true))
+  margin = bare_volume(@space(), @others, is_bare) - bare_volume(@block, @others, is_bare)
   for plate in @plates {
     for at in plate.from..plate.to { is_bare[plate.axis][at] = false }
   }
 
-  bare_volume(@space(), @others, is_bare)
+  margin + bare_volume(@block, @others, is_bare)
 }
 
 // The volume of a block that has no plate and is in none of the boxes, by inclusion and exclusion.
@@ -165,8 +182,9 @@ fn bare_volume(block: Bounds, boxes: [Bounds], is_bare: [List<Bool>]) -> Int {
 test "every call measures any grid with a few other boxes, without cutting it up" (
   seed: Int,
   others: Others,
+  layout: Layout,
 ) {
-  grid = random_grid(seed, others)
+  grid = random_grid(seed, others, layout)
   boxes = grid.boxes()
   space = Region(grid.space())
   left = grid.volume_left()
