@@ -78,6 +78,10 @@ spec fn turn_of(axis: Int, start: Int, dimensions: Int) -> Int {
 // In trials, a lower limit slowed down piles of boxes, whose search often ends at a slab.
 const most_stripes_per_box = 4
 
+// More than this make a grid however many other boxes there are. Those may well be the rest of the
+// grid, which one cut along a margin would turn into slabs.
+const most_stripes_in_all = 16
+
 // Whether the slabs form a grid around the cell's other boxes. A search then has to cut only at the
 // faces of those others, or it would divide each of their edges into all the grid's cells.
 //
@@ -92,7 +96,7 @@ pub fn is_grid<T>(
   if cell.dimensions() <= 2 { return false }
 
   others = boxes.count(box => not is_slab(box))
-  most_stripes = most_stripes_per_box * others
+  most_stripes = min(most_stripes_per_box * others, most_stripes_in_all)
   if boxes.size - others <= most_stripes { return false }
 
   // A stripe is a slab that reaches neither end of the cell.
