@@ -16,3 +16,8 @@ pub fn plates_in(block: Bounds) -> List<LabeledBox> {
 
   plates
 }
+
+// Trade-offs in two dimensions: every box starts at the origin, and none is inside another.
+pub fn staircase(steps: Int) -> List<LabeledBox> {
+  List.filled_by(steps, at => LabeledBox("step", [(0, at + 1), (0, steps - at)]))
+}
