@@ -1,6 +1,8 @@
 // Patches that lie beside a crowd of boxes. Grown past one face at a time, they would take minutes,
 // so these tests also rely on the limit that `stet test` puts on a test's work.
 import boxunion { LabeledBox, Patch, PatchList, Region, list_patches }
+import random
+import ./model { Scene }
 import ./shapes { Bounds, plates_in, staircase }
 
 fn first_free(boxes: [LabeledBox], within: Bounds, limit: Int?) -> PatchList {
@@ -61,4 +63,65 @@ test "the free patches around a box that holds many others" {
   expect first_free(boxes, within, 10) == free_list(spelled(first_ten, 5_000), has_more: true)
   expect first_free(boxes, within, none)
     == free_list(spelled("{first_ten} WHBBBB HBBBBB", 5_000), has_more: false)
+}
+
+// A crowd's boxes are in a block that's from 0 to this on every axis.
+const width = 100_000
+
+// Plates span the block on all axes but one. A pile's boxes are long, and each is shifted a little
+// further than the last on the same few axes. Loose boxes lie anywhere.
+type Crowd = plates | pile | loose
+
+fn random_crowd(edit rng: random.Rng, crowd: Crowd, dimensions: Int) -> List<Bounds> {
+  count = 40_000 / dimensions.pow(2)
+  is_shifted = List.filled_by(dimensions, _ => rng.chance(0.7))
+  List.filled_by(count, at => {
+    own_axis = rng.below(dimensions)
+    List.filled_by(dimensions, axis => match crowd {
+      :plates if axis == own_axis => (at, at + 1)
+      :pile if is_shifted[axis] => (at, at + width - count)
+      :loose =>
+        (max(rng.between(-width / 2, width / 2), 0), min(rng.between(width / 2, 2 * width), width))
+      else => (0, width)
+    })
+  })
+}
+
+// What hides a crowd from the space around it: one box that holds it, or a wall on each face.
+type Seal = holder | walls
+
+fn Seal.boxes(self, block: Bounds) -> List<Bounds> {
+  if self == :holder { return [block] }
+
+  var walls = List<Bounds>()
+  for axis, (from, to) in block {
+    for span in [(from, from + 1), (to - 1, to)] {
+      var wall = copy block
+      wall[axis] = span
+      walls.push(wall)
+    }
+  }
+
+  walls
+}
+
+test "the free patches around any sealed crowd are those around a solid block" (
+  seed: Int,
+  crowd: Crowd,
+  seal: Seal,
+) {
+  var rng = random.new(seed)
+  dimensions = rng.between(2, 6)
+  block = List.filled(dimensions, (0, width))
+  margins = [0, 1, 1, 1_000, 1 << 62]
+  within = block.map(_ => (-margins[rng.below(5)], width + margins[rng.below(5)]))
+  var boxes = random_crowd(edit rng, crowd, dimensions) + seal.boxes(block)
+  rng.shuffle(edit boxes)
+
+  // Any gaps inside the walls come after the patches that start no later than the block.
+  around = Scene { boxes: [LabeledBox("block", block)], within: Region(within) }.patches()
+    .filter(piece => piece.covering.is_empty() and (seal == :holder or piece.spans[0].from <= 0))
+  listed = first_free(boxes.map(bounds => LabeledBox("box", bounds)), within, around.size)
+  expect listed.patches.map(patch => patch.bounds.spans) == around.map(piece => piece.spans)
+  expect seal == :walls or not listed.has_more
 }
