@@ -8,7 +8,9 @@ part proofs/growth
 
 import ./box_tree { BoxTree, spans_or_misses }
 import ./gaps { is_covered }
-import ./joining { Kind, corner_of, is_patch, lowest_spot, made_of, no_axes, one_more_axis }
+import ./joining {
+  Kind, corner_of, is_patch, lowest_spot, made_of, no_axes, one_more_axis, same_place,
+}
 import ./region { Region, Span, is_inside }
 import ./spots { is_part_of, meets }
 
@@ -89,7 +91,13 @@ fn with_margins(span: Span, side: Span) -> Span {
   Span { from: span.from - Int(side.from < span.from), to: span.to + Int(span.to < side.to) }
 }
 
+// In trials, doubling took up to twice as long beside a deep pile.
+const stride_growth = 8
+
 // Slides a piece along the next axis, and returns the first place where it isn't one.
+//
+// Each step looks at all the boxes in its frame, and there may be a deep pile of them. So the steps
+// get longer until one goes too far, and then home in on the end by halves.
 fn end_of_run(
   corner: [Int],
   take piece: Region,
@@ -116,34 +124,48 @@ fn end_of_run(
 
   spec start_frame = frame.spans
   last = home.spans[axis].to
-  var end = corner[axis]
+  var end = corner[axis] + 1, stride: i128 = 1, too_far: Int? = none
   loop {
-    invariant corner[axis] <= end < last
+    invariant corner[axis] < end <= last and 0 < stride <= stride_growth << 64
     invariant is_moved(piece.spans, start, axis) and is_moved(frame.spans, start_frame, axis)
 
     // The same piece is there all the way to `end`.
-    invariant every at in corner[axis]..end + 1 {
+    invariant every at in corner[axis]..end {
       kind.gives(start[..axis], corner.with_item_at(axis, at))
     }
 
-    decreases last - end
+    invariant if too_far is some(to) { corner[axis] < to <= last }
+    decreases (last - end, (too_far else last + 1) - corner[axis])
 
     // Nothing changes until the next face.
-    frame.spans[axis] = Span { from: end, to: last }
+    frame.spans[axis] = Span { from: end - 1, to: last }
     tree.stop_at_first_face(edit frame, axis)
-    proof steady_run(kind, home.spans, start, axis, frame.spans, end)
+    proof steady_run(kind, home.spans, start, axis, frame.spans, end - 1)
     end = frame.spans[axis].to
     if end == last {
       proof stays_home(kind, home.spans, start, axis, corner.with_item_at(axis, end))
       return end
     }
 
-    piece.spans[axis] = Span { from: end, to: end + 1 }
-    frame.spans[axis] = piece.spans[axis]
-    prove corner_of(piece.spans) == corner.with_item_at(axis, end)
+    if too_far is some(to) { stride = max((i128(to) - end) / 2, 1) }
+    piece.spans[axis] = Span { from: end, to: Int(min(end + stride, last)) }
+
+    // A box in the piece's way ends the run, so the boxes beyond it needn't be looked at.
+    if stride > 1 { tree.stop_at_first_face(edit piece, axis) }
+
+    step = piece.spans[axis]
+    frame.spans[axis] = step
     others = other_boxes(corner, frame, tree)
     proof alike_in_frame(kind, home.spans, frame.spans, others)
-    if not is_piece(piece, axis, frame, others, proof_only(home), kind) { return end }
+    proof along_the_step(kind, piece.spans, axis)
+    if is_piece(piece, axis, frame, others, proof_only(home), kind) {
+      end = step.to
+      stride = stride_growth * (i128(step.to) - step.from)
+    } else if step.to > end + 1 {
+      too_far = step.to
+    } else {
+      return end
+    }
   }
 }
 
@@ -164,7 +186,8 @@ fn other_boxes(corner: [Int], frame: Region, tree: BoxTree) -> List<Region> {
   others
 }
 
-// Whether joining along the first `axes` axes gives this very piece.
+// Whether joining along the first `axes` axes gives this very piece, at each place that it has on
+// the later ones.
 fn is_piece(
   piece: Region,
   axes: Int,
@@ -174,10 +197,10 @@ fn is_piece(
   kind: ProofOnly<Kind>,
 ) -> Bool {
   proved require is_home(home.spans, kind), is_framed(piece.spans, axes, frame.spans, home.spans)
-  proved require is_thin(piece.spans, axes, frame.spans)
+  proved require is_flush(piece.spans, axes, frame.spans)
   proved require are_misfits(others, kind, piece.spans, 0, frame.spans)
 
-  claim result == kind.gives(piece.spans[..axes], corner_of(piece.spans))
+  claim result == is_piece_throughout(kind, piece.spans, axes)
 
   // These cover the places where the axes so far don't give the piece's bounds.
   var misfits = others
@@ -203,9 +226,8 @@ fn is_piece(
     misfits = after
   }
 
-  corner = piece.corner()
-  prove corner == corner_of(piece.spans) and is_inside(corner, frame.spans)
-  not misfits.any(misfit => misfit.has(corner))
+  proof no_misfit_left(kind, home.spans, piece.spans, axes, frame.spans, misfits)
+  not misfits.any(misfit => misfit.overlaps(piece))
 }
 
 // The parts of the side below and above the span, either of which may be empty.

@@ -31,6 +31,18 @@ spec fn is_thin(piece: [Span], axes: Int, frame: [Span]) -> Bool {
   }
 }
 
+// On the later axes, they have the same bounds.
+spec fn is_flush(piece: [Span], axes: Int, frame: [Span]) -> Bool {
+  piece.size == frame.size
+    and every axis, span in piece { axis < axes or (span == frame[axis] and span.from < span.to) }
+}
+
+spec fn is_piece_throughout(kind: Kind, piece: [Span], axes: Int) -> Bool {
+  0 <= axes <= piece.size and every spot: List<Int> {
+    if is_inside(spot, piece) { kind.gives(piece[..axes], spot) }
+  }
+}
+
 spec fn is_moved(spans: [Span], start: [Span], axis: Int) -> Bool {
   spans.size == start.size and every other, span in spans { other == axis or span == start[other] }
 }
@@ -188,6 +200,37 @@ proof fn alike_in_frame(kind: Kind, home: [Span], frame: [Span], others: [Region
   }
 }
 
+// A piece that's only drawn out along `axis` has just one place for each spot of that step.
+proof fn along_the_step(kind: Kind, piece: [Span], axis: Int) {
+  require 0 <= axis < piece.size == kind.sample.size
+  require every other, span in piece {
+    other == axis
+      or (kind.sample[other] == span.from < span.to and (other < axis or span.to == span.from + 1))
+  }
+
+  spec step = piece[axis]
+  claim if is_piece_throughout(kind, piece, axis) {
+    every at in step.from..step.to {
+      kind.gives(piece[..axis], kind.sample.with_item_at(axis, at))
+    }
+  }
+
+  claim if step.to == step.from + 1
+      and kind.gives(piece[..axis], kind.sample.with_item_at(axis, step.from)) {
+    is_piece_throughout(kind, piece, axis)
+  }
+
+  prove every at in step.from..step.to { is_inside(kind.sample.with_item_at(axis, at), piece) }
+  prove every spot: List<Int> {
+    if is_inside(spot, piece) and step.to == step.from + 1 {
+      kind.gives(piece[..axis], spot)
+        == kind.gives(piece[..axis], kind.sample.with_item_at(axis, step.from))
+    }
+  } by {
+    same_place(kind, kind, piece, axis, spot, kind.sample.with_item_at(axis, step.from))
+  }
+}
+
 proof fn no_misfit_inside(
   kind: Kind,
   home: [Span],
@@ -196,15 +239,33 @@ proof fn no_misfit_inside(
   frame: [Span],
   misfits: [Region],
 ) {
-  require is_framed(piece, axes, frame, home), is_thin(piece, axes, frame)
+  require is_framed(piece, axes, frame, home), is_flush(piece, axes, frame)
   require are_misfits(misfits, kind, piece, 0, frame)
 
   claim every spot: List<Int> {
-    if is_inside(spot, piece) and kind.gives(piece[..axes], corner_of(piece)) {
+    if is_inside(spot, piece) and is_piece_throughout(kind, piece, axes) {
       not is_covered(spot, misfits)
     }
   } by {
-    made_of(kind, piece, axes, corner_of(piece), 0, spot)
+    made_of(kind, piece, axes, spot, 0, spot)
+  }
+}
+
+proof fn no_misfit_left(
+  kind: Kind,
+  home: [Span],
+  piece: [Span],
+  axes: Int,
+  frame: [Span],
+  misfits: [Region],
+) {
+  require is_framed(piece, axes, frame, home), is_flush(piece, axes, frame)
+  require are_misfits(misfits, kind, piece, axes, frame)
+
+  claim every spot: List<Int> {
+    if is_inside(spot, piece) { kind.gives(piece[..axes], spot) != is_covered(spot, misfits) }
+  } by {
+    prove is_inside(spot, frame)
   }
 }
 
@@ -218,16 +279,18 @@ proof fn goes_on(
   axis: Int,
   spot: [Int],
 ) {
-  require is_framed(piece, axes, frame, home), is_thin(piece, axes, frame), 0 <= axis < axes
+  require is_framed(piece, axes, frame, home), is_flush(piece, axes, frame), 0 <= axis < axes
   require spot.size == piece.size
   require every other, span in piece { other == axis or span.from <= spot[other] < span.to }
   require spot[axis] == piece[axis].from - 1 or spot[axis] == piece[axis].to
   require kind.gives(piece[..axis], spot)
 
-  claim not kind.gives(piece[..axes], corner_of(piece))
+  claim not is_piece_throughout(kind, piece, axes)
 
-  if kind.gives(piece[..axes], corner_of(piece)) {
-    made_of(kind, piece, axes, corner_of(piece), axis + 1, spot)
+  inside = spot.with_item_at(axis, piece[axis].from)
+  prove is_inside(inside, piece)
+  if kind.gives(piece[..axes], inside) {
+    made_of(kind, piece, axes, inside, axis + 1, spot)
     one_more_axis(kind, piece, axis, spot)
   }
 }
