@@ -3,6 +3,7 @@
 
 import ./cuts { girth }
 import ./region { Region, Span, is_inside }
+import ./spots { meets }
 
 pub spec fn is_covered(spot: [Int], boxes: [read Region]) -> Bool {
   any box in boxes { is_inside(spot, box.spans) }
@@ -44,7 +45,7 @@ pub fn search(boxes: [read Region], cell: Region, start: Int = 0) -> List<Int>? 
 }
 
 // Returns all that the boxes leave uncovered of the cell, in parts.
-// allow(deep-input): each cut halves the faces on its axis.
+// allow(deep-input): each cut halves the faces on its axis, or goes along a box that holds most.
 pub fn list_all(boxes: [read Region], cell: Region, start: Int = 0) -> List<Region> {
   proved require every box in boxes { box.spans.size == cell.spans.size }
   proved require 0 <= start <= cell.spans.size
@@ -65,10 +66,43 @@ pub fn list_all(boxes: [read Region], cell: Region, start: Int = 0) -> List<Regi
   if near.is_empty() { return [rest] }
   if near.any(box => box.covers(rest)) { return [] }
 
-  cut_along = boxes_to_cut_along(near, rest)
+  // The boxes that are inside another would only break up the gaps around it.
+  cut_along: List<read Region> = if holder_of_most(near, rest) is some(holder) {
+    [holder]
+  } else {
+    boxes_to_cut_along(near, rest)
+  }
+
   cut = cuts.at_median(cut_along, rest, start, (box, axis) => box.spans.get(axis))
   (lower, upper) = cut.halves(rest)
   list_all(near, lower, cut.axis + 1) + list_all(near, upper, cut.axis + 1)
+}
+
+// Returns the box that covers the most of the cell, if there it holds more than half of the boxes.
+// Each of them has to overlap the cell.
+fn holder_of_most(boxes: [read Region], cell: Region) -> read Region? {
+  proved require every box in boxes { meets(box.spans, cell.spans) }
+
+  claim if result is some(holder) { boxes.has(holder) }
+  claim never panics
+
+  largest = try boxes.max_by(box => rough_overlap(box, cell))
+  held = boxes.count(box => cell.dimensions().all_below(axis => {
+    largest.spans[axis].covers(box.spans[axis].clipped_to(cell.spans[axis]))
+  }))
+
+  if held > boxes.size / 2 { largest } else { none }
+}
+
+// The volume that they share, as a float so that it can't overflow. It only guides the cuts.
+fn rough_overlap(box: Region, cell: Region) -> F64 {
+  var volume = 1.0
+  for axis, side in cell.spans {
+    span = box.spans[axis].clipped_to(side)
+    volume *= F64(i128(span.to) - span.from)
+  }
+
+  volume
 }
 
 // Leaves out the slabs if they form a grid around other boxes.
