@@ -1,0 +1,57 @@
+// Lists all that's free among hundreds of thousands of boxes in two dimensions, where the patches
+// are known. Each call has ten seconds.
+import boxunion { LabeledBox, Patch, PatchList, Region, list_patches }
+import random
+
+fn all_free(name: Str, boxes: [LabeledBox], within: Region?) -> PatchList {
+  start = Clock.monotonic()
+  list = list_patches(boxes, within, 0, 0)
+  taken = Clock.monotonic() - start
+  Console.print("{name.pad_end(24)} {"{taken.ms()}".pad_start(5)} ms")
+  if taken > 10s { panic("that took more than ten seconds") }
+  list
+}
+
+fn free_patch(time: (Int, Int), bay: Int) -> Patch {
+  Patch { bounds: Region([time, (bay, bay + 1)]), boxes: [] }
+}
+
+fn staircase() {
+  steps = 200_000
+  boxes = List.filled_by(steps, at => LabeledBox("step", [(0, at + 1), (0, steps - at)]))
+  patches = List.filled_by(steps - 1, at => free_patch((at + 1, steps), steps - at - 1))
+  if all_free("a staircase", boxes, none) != PatchList { patches, has_more: false } {
+    panic("the staircase has the wrong patches")
+  }
+}
+
+fn a_bay_each() {
+  bays = 300_000
+  boxes = List.filled_by(bays, at => LabeledBox("booking", [(at, at + 1), (at, at + 1)]))
+  patches = List.filled_by(bays - 1, at => free_patch((0, at + 1), at + 1))
+    + List.filled_by(bays - 1, at => free_patch((at + 1, bays), at))
+  if all_free("a bay each", boxes, none) != PatchList { patches, has_more: false } {
+    panic("the bays have the wrong patches")
+  }
+}
+
+fn empty_markers() {
+  (minutes, bays) = (525_600, 200)
+  var rng = random.new(1)
+  bookings = List.filled_by(200_000, _ => {
+    (start, bay) = (rng.below(minutes), rng.below(bays))
+    LabeledBox("booking", [(start, start + rng.between(30, 240)), (bay, bay + rng.between(1, 3))])
+  })
+
+  markers = List.filled_by(minutes / 5, at => LabeledBox("marker", [(5 * at, 5 * at), (0, bays)]))
+  year = Region([(0, minutes), (0, bays)])
+  if all_free("bookings", bookings, year) != all_free("with markers", bookings + markers, year) {
+    panic("the markers changed the patches")
+  }
+}
+
+fn main() {
+  empty_markers()
+  staircase()
+  a_bay_each()
+}
