@@ -8,7 +8,7 @@ import ./spots { is_part_of, meets }
 pub type BoxTree { pub readonly boxes: [read Region], root: Node }
   claim every box in @boxes { box.spans.size == @root.hull.spans.size }
   claim @root.is_sound(@boxes)
-  claim is_permutation(@root.indexes(), range_list(0, @boxes.size))
+  claim is_permutation(@root.indexes(), solid_ones(@boxes))
 
 // The hull is a region around all the node's boxes. A search skips a node whose hull it misses.
 type Node { hull: Region, contents: Contents }
@@ -25,8 +25,11 @@ pub fn BoxTree.new(boxes: [read Region], dimensions: Int) -> BoxTree {
 
   claim result.boxes == boxes and result.dimensions() == dimensions
 
-  everyone = List.filled_by(boxes.size, index => index)
-  BoxTree { boxes, root: build(everyone, boxes, dimensions, 0) }
+  // An empty box overlaps nothing, but would stretch the hulls, so that searches couldn't skip
+  // them.
+  solid = List.filled_by(boxes.size, index => index).filter(index => not boxes[index].is_empty())
+  prove solid == solid_ones(boxes)
+  BoxTree { boxes, root: build(solid, boxes, dimensions, 0) }
 }
 
 // Halves the boxes on one axis after another.
@@ -101,6 +104,7 @@ pub fn BoxTree.overlapping(self, window: Region) -> List<Int> {
 
   claim every index, box in @boxes { result.has(index) or not meets(box.spans, window.spans) }
 
+  proof only_solid_ones_meet(@boxes, window.spans)
   var found = List<Int>()
   @root.collect(@boxes, window, edit found)
   found
@@ -139,6 +143,7 @@ pub fn BoxTree.stop_at_first_face(self, edit window: Region, axis: Int) {
   claim every box in @boxes { spans_or_misses(box.spans, window.spans, axis) }
 
   @root.stop_at_first_face(@boxes, edit window, axis)
+  proof only_solid_ones_meet(@boxes, window.spans)
 }
 
 // Only the end on that axis has moved, and not so far as to leave nothing.

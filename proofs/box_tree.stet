@@ -21,3 +21,30 @@ spec fn Node.is_sound(self, boxes: [Region]) -> Bool {
         and lower.hull.spans.size == upper.hull.spans.size == @hull.spans.size
     }
 }
+
+spec fn is_solid(index: Int, boxes: [Region]) -> Bool {
+  0 <= index < boxes.size and every span in boxes[index].spans { span.from < span.to }
+}
+
+spec fn solid_ones(boxes: [Region]) -> [Int] {
+  range_list(0, boxes.size).filter(index => is_solid(index, boxes))
+}
+
+proof fn only_solid_ones_meet(boxes: [Region], window: [Span]) {
+  claim those_meeting(solid_ones(boxes), boxes, window)
+    == those_meeting(range_list(0, boxes.size), boxes, window)
+  claim every index, box in boxes { solid_ones(boxes).has(index) or not meets(box.spans, window) }
+
+  sifting_first(range_list(0, boxes.size), boxes, window)
+}
+
+proof fn sifting_first(indexes: [Int], boxes: [Region], window: [Span]) {
+  claim those_meeting(indexes.filter(index => is_solid(index, boxes)), boxes, window)
+    == those_meeting(indexes, boxes, window)
+
+  if indexes.last() is some(last) {
+    sifting_first(indexes[..indexes.size - 1], boxes, window)
+    prove indexes == indexes[..indexes.size - 1] + [last]
+    prove if 0 <= last < boxes.size and meets(boxes[last].spans, window) { is_solid(last, boxes) }
+  }
+}
