@@ -48,26 +48,59 @@ pub fn at_median<T>(boxes: [T], cell: Region, start: Int, span_of: fn(T, Int) ->
     }
 
     axis = (start + turn) % cell.dimensions()
-    side = cell.spans[axis]
-    var faces = List<Int>()
-    faces.reserve(2 * boxes.size)
-    for at, box in boxes {
-      invariant faces.is_empty()
-        == every other in boxes[..at] { not has_face_inside(span_of(other, axis), side) }
-
-      span = span_of(box, axis) else continue
-      if side.from < span.from < side.to { faces.push(span.from) }
-      if side.from < span.to < side.to { faces.push(span.to) }
-    }
-
-    if faces.is_empty() { continue }
-
-    middle = faces.size / 2
-    sorted.select_nth(edit faces, middle, (a, b) => a < b)
-    return Cut { axis, at: faces[middle] }
+    if at_median_on(boxes, cell, axis, span_of) is some(cut) { return cut }
   }
 
   panic("a box that overlaps a cell without spanning it has a face inside it")
+}
+
+// Cuts at the median face on just one axis, if that has any inside the cell.
+pub fn at_median_on<T>(boxes: [T], cell: Region, axis: Int, span_of: fn(T, Int) -> Span?) -> Cut? {
+  proved require 0 <= axis < cell.spans.size
+
+  claim if result is some(cut) {
+    cut.is_inside(cell.spans)
+  } else {
+    every box in boxes { not has_face_inside(span_of(box, axis), cell.spans[axis]) }
+  }
+
+  side = cell.spans[axis]
+  var faces = List<Int>()
+  faces.reserve(2 * boxes.size)
+  for at, box in boxes {
+    invariant faces.is_empty()
+      == every other in boxes[..at] { not has_face_inside(span_of(other, axis), side) }
+
+    span = span_of(box, axis) else continue
+    if side.from < span.from < side.to { faces.push(span.from) }
+    if side.from < span.to < side.to { faces.push(span.to) }
+  }
+
+  if faces.is_empty() { return none }
+
+  middle = faces.size / 2
+  sorted.select_nth(edit faces, middle, (a, b) => a < b)
+  Cut { axis, at: faces[middle] }
+}
+
+// In two dimensions, returns a median cut that passes between nearly all the boxes, if there is
+// one. It tries the second axis first, since patches run along the first, and a cut on that one may
+// cross them all. Cutting each axis in turn would divide about the square root of the boxes anyway.
+pub fn between_boxes(boxes: [read Region], cell: Region) -> Cut? {
+  proved require every box in boxes { box.spans.size == cell.spans.size }
+
+  claim if result is some(cut) { cut.is_inside(cell.spans) }
+  claim never panics
+
+  if cell.dimensions() != 2 { return none }
+
+  for axis in reverse 0..2 {
+    cut = at_median_on(boxes, cell, axis, (box, on) => box.spans.get(on)) else continue
+    divided = boxes.count(box => box.spans[axis].from < cut.at < box.spans[axis].to)
+    if divided <= boxes.size.isqrt() { return cut }
+  }
+
+  none
 }
 
 // The turn on which `at_median` looks at an axis.

@@ -117,7 +117,7 @@ fn Search.divide(edit self) {
       continue
     }
 
-    cut = @shortlist.cut_through(cell.bounds) else cell.choose_cut(boxes, @found)
+    cut = @shortlist.cut_through(cell.bounds) else cell.choose_cut(boxes, @found, @shortlist.limit)
     (lower, upper) = cut.halves(cell.bounds)
     (first, second) = (cell.part(lower, boxes, cut.axis + 1), cell.part(upper, boxes, cut.axis + 1))
     proof after_cutting(before, self, stack, popped, cut, first, second)
@@ -315,7 +315,7 @@ fn slab_axis(box: Region, cell: Region) -> Int? {
 }
 
 // A cell whose spots all have the same boxes can still be in several patches.
-fn Cell.choose_cut(self, boxes: [read Region], found: [Region]) -> Cut {
+fn Cell.choose_cut(self, boxes: [read Region], found: [Region], limit: Int) -> Cut {
   proved require @is_sifted(boxes), @can_be_cut(found), 0 <= @turn <= @bounds.spans.size
 
   claim result.is_inside(@bounds.spans)
@@ -329,6 +329,23 @@ fn Cell.choose_cut(self, boxes: [read Region], found: [Region]) -> Cut {
     )
   }
 
+  if @cut_between_patches(found) is some(cut) { return cut }
+
   cut_along = gaps.boxes_to_cut_along(@partial.map(box => boxes[box]), @bounds)
+
+  // Under a small limit, the first axis has to keep its turn, as the order goes by that one.
+  if limit >= cut_along.size and cuts.between_boxes(cut_along, @bounds) is some(cut) { return cut }
+
   cuts.at_median(cut_along, @bounds, @turn, (box, axis) => box.spans.get(axis))
+}
+
+// In two dimensions, a cut on the first axis may cross every patch in the cell. So where they
+// outnumber the boxes, that turn is spent on parting them. The second axis keeps its own turn, or
+// the boxes might never be halved on it.
+fn Cell.cut_between_patches(self, found: [Region]) -> Cut? {
+  claim if result is some(cut) { cut.is_inside(@bounds.spans) }
+
+  if @bounds.dimensions() != 2 or @turn == 1 or @patches.size <= @partial.size { return none }
+
+  cuts.at_median_on(@patches, @bounds, 1, (patch, axis) => found.get(patch)?.spans.get(axis))
 }
