@@ -2,6 +2,7 @@
 
 part proofs/box_tree
 
+import ./cuts
 import ./region { Region, Span }
 import ./spots { is_part_of, meets }
 
@@ -57,8 +58,7 @@ fn build(take indexes: List<Int>, boxes: [read Region], dimensions: Int, axis: S
     return Node { hull, contents: :leaf(indexes) }
   }
 
-  // `select_nth` would be quicker, but the prover can't show that it keeps all the items here.
-  indexes.sort_with((a, b) => is_lower(boxes[a], boxes[b], axis))
+  sort_for_halving(edit indexes, boxes, dimensions, axis)
   spec halved = indexes
   proof permutation_all(halved, old indexes, index => 0 <= index < boxes.size)
   higher = indexes.split_off(indexes.size / 2)
@@ -69,8 +69,42 @@ fn build(take indexes: List<Int>, boxes: [read Region], dimensions: Int, axis: S
   Node { hull: around(lower.hull, upper.hull), contents: :fork(lower, upper) }
 }
 
+// Sorts on the axis whose turn it is, unless a cut in a plane passes between the boxes. A patch can
+// be as long as the region, and a search along it then misses one half's hull.
+fn sort_for_halving(edit indexes: List<Int>, boxes: [read Region], dimensions: Int, turn: Size) {
+  proved require turn < dimensions <= 1 << 48, indexes.size > 0
+  proved require every box in boxes { box.spans.size == dimensions }
+  proved require every index in indexes { 0 <= index < boxes.size }
+
+  claim is_permutation(indexes, old indexes)
+  claim never panics
+
+  var axis = turn
+  if dimensions == 2 {
+    members: List<read Region> = indexes.map(index => boxes[index])
+    hull = Region { spans: [side_around(members, 0), side_around(members, 1)] }
+    if cuts.between_boxes(members, hull) is some(cut) { axis = cut.axis }
+  }
+
+  // `select_nth` would be quicker, but the prover can't show that it keeps all the items here.
+  indexes.sort_with((a, b) => is_lower(boxes[a], boxes[b], axis))
+}
+
+fn side_around(boxes: [read Region], axis: Int) -> Span {
+  var side = boxes[0].spans[axis]
+  for box in boxes {
+    side = Span { from: min(side.from, box.spans[axis].from), to: max(side.to, box.spans[axis].to) }
+  }
+
+  side
+}
+
 // Ties go to the next axis, or the halves of a row of boxes would each reach along all of it.
 fn is_lower(a: Region, b: Region, start: Size) -> Bool {
+  proved require start < a.spans.size == b.spans.size
+
+  claim never panics
+
   for turn in 0..a.dimensions() {
     axis = (start + turn) % a.dimensions()
     (mine, other) = (a.spans[axis], b.spans[axis])
@@ -179,9 +213,13 @@ fn Node.stop_at_first_face(self, boxes: [read Region], edit window: Region, axis
       to = if span.from > side.from { span.from } else { min(span.to, side.to) }
       window.spans[axis] = Span { from: side.from, to }
     }
-    :fork(lower, upper) => {
+    // The nearer half goes first, since a face in it may spare searching the other.
+    :fork(lower, upper) => if lower.hull.spans[axis].from <= upper.hull.spans[axis].from {
       lower.stop_at_first_face(boxes, edit window, axis)
       upper.stop_at_first_face(boxes, edit window, axis)
+    } else {
+      upper.stop_at_first_face(boxes, edit window, axis)
+      lower.stop_at_first_face(boxes, edit window, axis)
     }
   }
 }
