@@ -26,10 +26,8 @@ pub fn BoxTree.new(boxes: [read Region], dimensions: Int) -> BoxTree {
 
   claim result.boxes == boxes and result.dimensions() == dimensions
 
-  // An empty box overlaps nothing, but would stretch the hulls, so that searches couldn't skip
-  // them.
+  // An empty box overlaps nothing, and would only stretch the hulls.
   solid = List.filled_by(boxes.size, index => index).filter(index => not boxes[index].is_empty())
-  prove solid == solid_ones(boxes)
   BoxTree { boxes, root: build(solid, boxes, dimensions, 0) }
 }
 
@@ -49,9 +47,6 @@ fn build(take indexes: List<Int>, boxes: [read Region], dimensions: Int, axis: S
   if indexes.size <= leaf_size {
     var hull = Region { spans: List.filled(dimensions, Span { from: 0, to: 0 }) }
     for at, index in indexes {
-      invariant hull.spans.size == dimensions
-      invariant every other in indexes[..at] { is_part_of(boxes[other].spans, hull.spans) }
-
       hull = if at == 0 { boxes[index] } else { around(hull, boxes[index]) }
     }
 
@@ -59,13 +54,9 @@ fn build(take indexes: List<Int>, boxes: [read Region], dimensions: Int, axis: S
   }
 
   sort_for_halving(edit indexes, boxes, dimensions, axis)
-  spec halved = indexes
-  proof permutation_all(halved, old indexes, index => 0 <= index < boxes.size)
   higher = indexes.split_off(indexes.size / 2)
-  prove halved == indexes + higher
   lower = build(indexes, boxes, dimensions, (axis + 1) % dimensions)
   upper = build(higher, boxes, dimensions, (axis + 1) % dimensions)
-  prove is_permutation(lower.indexes() + upper.indexes(), halved)
   Node { hull: around(lower.hull, upper.hull), contents: :fork(lower, upper) }
 }
 
@@ -177,7 +168,6 @@ pub fn BoxTree.stop_at_first_face(self, edit window: Region, axis: Int) {
   claim every box in @boxes { spans_or_misses(box.spans, window.spans, axis) }
 
   @root.stop_at_first_face(@boxes, edit window, axis)
-  proof only_solid_ones_meet(@boxes, window.spans)
 }
 
 // Only the end on that axis has moved, and not so far as to leave nothing.

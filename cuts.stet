@@ -67,10 +67,7 @@ pub fn at_median_on<T>(boxes: [T], cell: Region, axis: Int, span_of: fn(T, Int) 
   side = cell.spans[axis]
   var faces = List<Int>()
   faces.reserve(2 * boxes.size)
-  for at, box in boxes {
-    invariant faces.is_empty()
-      == every other in boxes[..at] { not has_face_inside(span_of(other, axis), side) }
-
+  for box in boxes {
     span = span_of(box, axis) else continue
     if side.from < span.from < side.to { faces.push(span.from) }
     if side.from < span.to < side.to { faces.push(span.to) }

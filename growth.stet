@@ -45,7 +45,6 @@ pub fn grow(corner: [Int], tree: BoxTree, within: Region) -> Region {
       and is_framed(piece.spans, axis, frame.spans, home.spans)
       and is_thin(piece.spans, axis, frame.spans)
 
-    spec before = piece.spans
     run = Span {
       from: corner[axis],
       to: end_of_run(corner, copy piece, axis, copy frame, home, tree, proof_only(kind)),
@@ -53,7 +52,6 @@ pub fn grow(corner: [Int], tree: BoxTree, within: Region) -> Region {
 
     piece.spans[axis] = run
     frame.spans[axis] = with_margins(run, side)
-    prove piece.spans[..axis] == before[..axis]
     proof run_is_a_piece(kind, piece, axis)
   }
 

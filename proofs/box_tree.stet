@@ -44,7 +44,6 @@ proof fn sifting_first(indexes: [Int], boxes: [Region], window: [Span]) {
 
   if indexes.last() is some(last) {
     sifting_first(indexes[..indexes.size - 1], boxes, window)
-    prove indexes == indexes[..indexes.size - 1] + [last]
     prove if 0 <= last < boxes.size and meets(boxes[last].spans, window) { is_solid(last, boxes) }
   }
 }

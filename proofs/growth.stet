@@ -264,8 +264,6 @@ proof fn no_misfit_left(
 
   claim every spot: List<Int> {
     if is_inside(spot, piece) { kind.gives(piece[..axes], spot) != is_covered(spot, misfits) }
-  } by {
-    prove is_inside(spot, frame)
   }
 }
 
@@ -288,7 +286,6 @@ proof fn goes_on(
   claim not is_piece_throughout(kind, piece, axes)
 
   inside = spot.with_item_at(axis, piece[axis].from)
-  prove is_inside(inside, piece)
   if kind.gives(piece[..axes], inside) {
     made_of(kind, piece, axes, inside, axis + 1, spot)
     one_more_axis(kind, piece, axis, spot)
