@@ -85,7 +85,7 @@ fn main() {
 It cuts space in two at the median face, one axis after another. Each cell discards the boxes that
 miss it, and factors out those that span it. Once every box that's left spans the cell on all axes
 but one, the axes are swept separately and their totals multiplied. Where such slabs form a grid
-around a few other boxes, the cuts follow just those others.
+around other boxes, the cuts follow just those others.
 
 The time grows steeply with the dimensions and with how deep the boxes pile up. Most of it goes to
 the layers, so a narrower call is usually much faster if you don't need them. On one core:
@@ -98,13 +98,34 @@ the layers, so a narrower call is usually much faster if you don't need them. On
 | 2,000 trade-offs in 4D, all from the origin | 0.2 s | 18 s |
 
 `list_patches` cuts space in the same way, and skips the cells that have no wanted depth or come
-after the limit. Where it meets a new patch, it grows it whole from its lowest corner.
+after the limit. Where it meets a new patch, it grows it whole from its lowest corner, in strides
+that get longer as they go. In two dimensions it prefers the cuts that cross few patches.
 
 | Boxes | What's listed | Time |
 |-|-|-:|
 | 200,000 bookings in 200 bays | All that's free, or all the clashes | 1 to 2 s |
+| 300,000 bookings with a bay each, or a staircase of 200,000 | All that's free | 1 to 4 s |
 | 200 large ones in 6D | The first ten free patches, or clashes | 0.01 s |
+| A grid of 6,000 plates in 6D, with a margin around it | The first ten free patches | 0.5 s |
 | 100,000 small ones in 3D | All that's free, which is a million patches | 40 s |
+
+### Where it's known to be slow
+Nothing limits a call's work, and a short answer isn't always a quick one. The times above are for
+just those shapes. `list_patches` takes most of a minute or longer on these, and there may be
+others:
+
+- **A wall of plates with a block or two beside it.** In 6D, 500 plates that cross in a wall one
+  spot thick, and two blocks, can make even a limit of 0 take several minutes. Growing one patch
+  then lists every hole in the wall.
+- **Large boxes that overlap along a diagonal, in many dimensions.** 200 cubes in 6D, each shifted
+  by 1 from the last, have 5,970 free patches, which take over four minutes.
+- **A grid of thresholds, with a few tiles over it.** A threshold is a box that reaches from one end
+  of an axis to some point on it, and spans the others. With 2,400 of them in 6D and four tiles,
+  finding that no spot has some depth can take three minutes.
+- **Many patches beside the same deep pile.** Each of them looks at the whole pile. In 2D, 80,000
+  free patches beside a pile of 40,000 boxes take a minute.
+- **All that's free among scattered specks, in three dimensions or more.** 10,000 tiny boxes in 3D
+  leave 50,000 long, thin patches, which take 40 s.
 
 ## What's proved
 These hold for any boxes, in any number of dimensions. The claims define a volume as a plain count
@@ -163,12 +184,16 @@ or `Region` field by field with invalid bounds, or asking for `uncovered_volume(
 `percent_covered()` or `status_line()` with a negative `union`.
 
 ## What's only tested
-- That no call cuts up a grid of slabs, even with a few other boxes in it, which would take far too
-  long. `list_patches` breaks this rule on some grids (REVIEWS.md, bug 1). The times above are
-  measured by hand, and other shapes of the same size can take far longer (bug 3).
+- That the measuring calls and `find_gap` don't cut up a grid of thin plates, which would take far
+  too long, even if it has a margin or a few other boxes in it. Nor does asking whether any of it is
+  free, on the grids that the tests draw.
+- That the first free patches come quickly beside a pile, a staircase or a grid, or around a box
+  that holds many others.
+- That all that's free is listed in seconds for a staircase or for bookings in two dimensions, with
+  or without empty boxes among them. The tables' times are measured by hand.
 - That 20,000 boxes in a staircase, or two in 300 dimensions, fit in the stack.
-- That a limit spares the work of the patches that it leaves out. Even so, the first few can take
-  minutes in a region that's larger than a grid (REVIEWS.md, bug 2).
+- That a limit spares the work of the patches that it leaves out. Even so, the first patch alone can
+  take minutes (see "Where it's known to be slow").
 - Which box, axis or part of a request a failure names, and its message.
 
 Tests also check the proved answers by other means, in case a claim says the wrong thing. They
@@ -176,3 +201,4 @@ compare the volumes with a slow model that uses big integers, on random scenes i
 dimensions. On up to 50,000 boxes, test/large.stet checks that the answers agree with each other,
 and works out a sample of the shares by carving the other boxes away. The same model joins its cells
 into patches, and test/large_lists.stet checks the patches of 200,000 bookings against the report.
+test/free_in_2d.stet checks lists of up to 600,000 free patches, and gives each call ten seconds.
