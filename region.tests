@@ -1,5 +1,4 @@
-const least = Int.min_value()
-const most = Int.max_value()
+import ./tests/shapes { least, most }
 
 test "bounds need an axis, and can't be reversed" {
   expect Region([]) fails :no_axes

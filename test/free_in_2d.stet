@@ -2,25 +2,21 @@
 // are known. Each call has ten seconds.
 import boxunion { LabeledBox, Patch, PatchList, Region, list_patches }
 import random
+import ../tests/shapes { staircase }
+import ./timing { timed }
 
 fn all_free(name: Str, boxes: [LabeledBox], within: Region?) -> PatchList {
-  start = Clock.monotonic()
-  list = list_patches(boxes, within, 0, 0)
-  taken = Clock.monotonic() - start
-  Console.print("{name.pad_end(24)} {"{taken.ms()}".pad_start(5)} ms")
-  if taken > 10s { panic("that took more than ten seconds") }
-  list
+  timed(name, () => list_patches(boxes, within, 0, 0), limit: 10s)
 }
 
 fn free_patch(time: (Int, Int), bay: Int) -> Patch {
   Patch { bounds: Region([time, (bay, bay + 1)]), boxes: [] }
 }
 
-fn staircase() {
+fn beside_a_staircase() {
   steps = 200_000
-  boxes = List.filled_by(steps, at => LabeledBox("step", [(0, at + 1), (0, steps - at)]))
   patches = List.filled_by(steps - 1, at => free_patch((at + 1, steps), steps - at - 1))
-  if all_free("a staircase", boxes, none) != PatchList { patches, has_more: false } {
+  if all_free("a staircase", staircase(steps), none) != PatchList { patches, has_more: false } {
     panic("the staircase has the wrong patches")
   }
 }
@@ -52,6 +48,6 @@ fn empty_markers() {
 
 fn main() {
   empty_markers()
-  staircase()
+  beside_a_staircase()
   a_bay_each()
 }

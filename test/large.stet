@@ -2,6 +2,8 @@
 // works out some of the shares in another way.
 import boxunion { LabeledBox, Share, find_gap, measure, sole_shares, union_volume }
 import random
+import ../tests/shapes { Bounds, plate, random_tiles }
+import ./timing { timed }
 
 // Scattered boxes seldom meet, and piled ones meet most of the others. A front is a set of
 // trade-offs: every box starts at the origin, and none is inside another. A lattice is thin plates
@@ -12,7 +14,7 @@ type Shape = scattered | piled | front | lattice | tiled
 // The space is as large as it can be without its volume overflowing.
 fn side_for(dimensions: Int) -> Int { 1 << min(62 / dimensions, 30) }
 
-type Bounds = List<(Int, Int)>
+fn all_space(dimensions: Int) -> Bounds { List.filled(dimensions, (0, side_for(dimensions))) }
 
 fn generate(shape: Shape, dimensions: Int, count: Int) -> List<Bounds> {
   var rng = random.new(1)
@@ -24,10 +26,10 @@ fn generate(shape: Shape, dimensions: Int, count: Int) -> List<Bounds> {
       if at % 100 == 0 {
         random_box(edit rng, dimensions, 100)
       } else {
-        plate(edit rng, dimensions)
+        random_plate(edit rng, dimensions)
       }
     })
-    :tiled => tiles(edit rng, dimensions, count)
+    :tiled => random_tiles(edit rng, all_space(dimensions), count, :near_the_middle)
   }
 }
 
@@ -44,29 +46,9 @@ fn trade_off(edit rng: random.Rng, dimensions: Int) -> Bounds {
   List.filled_by(dimensions, axis => (0, 1 + marks[axis + 1] - marks[axis]))
 }
 
-fn plate(edit rng: random.Rng, dimensions: Int) -> Bounds {
-  side = side_for(dimensions)
-  var bounds = List.filled(dimensions, (0, side))
-  bounds[rng.below(dimensions)] = random_span(edit rng, side, 9)
-  bounds
-}
-
-// Starts with the whole space, and splits each tile in turn.
-fn tiles(edit rng: random.Rng, dimensions: Int, count: Int) -> List<Bounds> {
-  var queue = Deque<Bounds>()
-  queue.push_back(List.filled(dimensions, (0, side_for(dimensions))))
-  for _ in 1..count {
-    var tile = queue.pop_front() else panic("there's always a tile")
-    axis = rng.below(dimensions)
-    (from, to) = tile[axis]
-    at = rng.between(from + (to - from) / 4, to - (to - from) / 4)
-    tile[axis] = (from, at)
-    queue.push_back(tile)
-    tile[axis] = (at, to)
-    queue.push_back(tile)
-  }
-
-  queue.map(tile => tile)
+fn random_plate(edit rng: random.Rng, dimensions: Int) -> Bounds {
+  axis = rng.below(dimensions)
+  plate(all_space(dimensions), axis, random_span(edit rng, side_for(dimensions), 9))
 }
 
 fn random_span(edit rng: random.Rng, side: Int, longest: Int) -> (Int, Int) {
@@ -119,22 +101,14 @@ fn check_shares(scene: [Bounds], shares: [Share], samples: Int) {
   }
 }
 
-fn timed<T, E>(name: Str, edit line: Text, work: fn() -> T fails E) -> T fails E {
-  start = Clock.monotonic()
-  answer = work()
-  line.add("  {name} {"{(Clock.monotonic() - start).ms()}".pad_start(5)} ms")
-  answer
-}
-
 fn run(shape: Shape, dimensions: Int, count: Int) {
   scene = generate(shape, dimensions, count)
   boxes = scene.map(bounds => LabeledBox(shape.name, bounds))
-  var line = "{shape.name.pad_end(9)} {dimensions}D {count.with_commas().pad_start(9)}"
-  union = timed("union", edit line, () => union_volume(boxes))
-  shares = timed("shares", edit line, () => sole_shares(boxes))
-  report = timed("measure", edit line, () => measure(boxes))
-  gap = timed("gap", edit line, () => find_gap(boxes, report.within))
-  Console.print(line)
+  Console.print("{shape.name}, {count.with_commas()} in {dimensions}D")
+  union = timed("union", () => union_volume(boxes))
+  shares = timed("shares", () => sole_shares(boxes))
+  report = timed("measure", () => measure(boxes))
+  gap = timed("gap", () => find_gap(boxes, report.within))
 
   if union != report.union or shares != report.shares or gap != report.gap {
     panic("the measurements disagree")

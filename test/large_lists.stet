@@ -1,6 +1,8 @@
 // Times lists of patches on large inputs, and checks them against the report and the boxes.
 import boxunion { LabeledBox, Patch, Region, list_patches, measure }
 import random
+import ../tests/shapes { box }
+import ./timing { timed }
 
 const bays = 200
 
@@ -16,13 +18,6 @@ fn bookings(ticks: Int, is_time_first: Bool) -> List<LabeledBox> {
   })
 }
 
-fn timed<T, E>(name: Str, work: fn() -> T fails E) -> T fails E {
-  start = Clock.monotonic()
-  answer = work()
-  Console.print("  {name.pad_end(16)} {"{(Clock.monotonic() - start).ms()}".pad_start(5)} ms")
-  answer
-}
-
 fn check_order(patches: [Patch]) {
   corners = patches.map(patch => patch.bounds.spans.map(span => span.from))
   for at in 1..corners.size {
@@ -32,7 +27,7 @@ fn check_order(patches: [Patch]) {
 
 fn check_names(patch: Patch, boxes: [LabeledBox]) {
   near = List.filled_by(boxes.size, at => at).filter(at => boxes[at].bounds.overlaps(patch.bounds))
-  if patch.boxes.map(box => box.index) != near { panic("a patch names the wrong boxes") }
+  if patch.boxes.map(named => named.index) != near { panic("a patch names the wrong boxes") }
 }
 
 fn list_all(name: Str, boxes: [LabeledBox]) {
@@ -65,7 +60,7 @@ fn list_all(name: Str, boxes: [LabeledBox]) {
 // Each side is from `shortest` to all of the space's.
 fn large_boxes(side: Int, shortest: Int) -> List<LabeledBox> {
   var rng = random.new(1)
-  List.filled_by(200, _ => LabeledBox("box", List.filled_by(6, _ => {
+  List.filled_by(200, _ => box(List.filled_by(6, _ => {
     length = rng.between(shortest, side)
     from = rng.below(side - length + 1)
     (from, from + length)

@@ -3,7 +3,7 @@
 import boxunion { LabeledBox, Patch, PatchList, Region, list_patches }
 import random
 import ./model { Scene }
-import ./shapes { Bounds, plates_in, staircase }
+import ./shapes { Bounds, box, plate, plates_in, staircase }
 
 fn first_free(boxes: [LabeledBox], within: Bounds, limit: Int?) -> PatchList {
   list_patches(boxes, Region(within), 0, 0, limit)
@@ -95,11 +95,7 @@ fn Seal.boxes(self, block: Bounds) -> List<Bounds> {
 
   var walls = List<Bounds>()
   for axis, (from, to) in block {
-    for span in [(from, from + 1), (to - 1, to)] {
-      var wall = copy block
-      wall[axis] = span
-      walls.push(wall)
-    }
+    for span in [(from, from + 1), (to - 1, to)] { walls.push(plate(block, axis, span)) }
   }
 
   walls
@@ -121,7 +117,7 @@ test "the free patches around any sealed crowd are those around a solid block" (
   // Any gaps inside the walls come after the patches that start no later than the block.
   around = Scene { boxes: [LabeledBox("block", block)], within: Region(within) }.patches()
     .filter(piece => piece.covering.is_empty() and (seal == :holder or piece.spans[0].from <= 0))
-  listed = first_free(boxes.map(bounds => LabeledBox("box", bounds)), within, around.size)
+  listed = first_free(boxes.map(bounds => box(bounds)), within, around.size)
   expect listed.patches.map(patch => patch.bounds.spans) == around.map(piece => piece.spans)
   expect seal == :walls or not listed.has_more
 }

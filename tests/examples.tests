@@ -3,11 +3,7 @@ import boxunion {
   InvalidBounds, LabeledBox, Layer, MixedDimensions, Overflow, Region, Share, find_gap, measure,
   sole_shares, union_volume,
 }
-
-const least = Int.min_value()
-const most = Int.max_value()
-
-fn box(bounds: [(Int, Int)]) -> LabeledBox { LabeledBox("box", bounds) }
+import ./shapes { box, least, most }
 
 test "what two boxes share is counted once" {
   expect union_volume([box([(0, 4), (0, 4)]), box([(2, 6), (2, 6)])]) == 28

@@ -2,7 +2,7 @@
 // these tests also rely on the limit that `stet test` puts on a test's work.
 import boxunion { LabeledBox, Region, find_gap, list_patches, measure, sole_shares, union_volume }
 import random
-import ./shapes { Bounds, plates_in }
+import ./shapes { Bounds, plates_in, random_tiles }
 
 const side = 1_000
 
@@ -61,7 +61,7 @@ test "a margin beside a grid that's finer on one axis doesn't make the union cut
   expect sole_shares(boxes).map(share => share.volume) == shares + [1]
 }
 
-// A plate spans the grid's block on every axis but its own.
+// A plate of the grid's block, by its bounds on its own axis.
 type Plate { axis: Int, from: Int, to: Int }
 
 type Grid { dimensions: Int, block: Bounds, plates: List<Plate>, others: List<Bounds> }
@@ -100,7 +100,7 @@ fn random_grid(seed: Int, others: Others, layout: Layout) -> Grid {
     plates,
     others: match others {
       :loose => List.filled_by(count, _ => random_box(edit rng, dimensions))
-      :tiles => random_tiles(edit rng, dimensions, count)
+      :tiles => random_tiles(edit rng, List.filled(dimensions, (0, side)), count, :anywhere)
     },
   }
 }
@@ -112,31 +112,12 @@ fn random_box(edit rng: random.Rng, dimensions: Int) -> Bounds {
   })
 }
 
-// Starts with the whole space, and splits each tile in turn.
-fn random_tiles(edit rng: random.Rng, dimensions: Int, count: Int) -> List<Bounds> {
-  var tiles: List<Bounds> = [List.filled(dimensions, (0, side))]
-  for _ in 1..count {
-    var tile = tiles.remove(0)
-    axis = rng.below(dimensions)
-    (from, to) = tile[axis]
-    at = rng.between(from, to)
-    for half in [(from, at), (at, to)] {
-      tile[axis] = half
-      tiles.push(tile)
-    }
-  }
-
-  tiles
-}
-
 fn Grid.space(self) -> Bounds { List.filled(@dimensions, (0, side)) }
 
 // The other boxes come first, and then the plates.
 fn Grid.boxes(self) -> List<LabeledBox> {
   @others.map(bounds => LabeledBox("other", bounds)) + @plates.map(plate => {
-    var bounds = copy @block
-    bounds[plate.axis] = (plate.from, plate.to)
-    LabeledBox("plate", bounds)
+    LabeledBox("plate", shapes.plate(@block, plate.axis, (plate.from, plate.to)))
   })
 }
 

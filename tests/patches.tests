@@ -2,20 +2,7 @@
 import boxunion {
   InvalidRequest, LabeledBox, MixedDimensions, Overflow, PatchList, Region, list_patches, measure,
 }
-
-const least = Int.min_value()
-const most = Int.max_value()
-
-fn hall() -> Region { Region([(9, 17), (0, 4)]) }
-
-fn bookings() -> List<LabeledBox> {
-  [
-    LabeledBox("choir", [(9, 12), (0, 4)]),
-    LabeledBox("chess", [(12, 17), (0, 2)]),
-    LabeledBox("yoga", [(11, 15), (1, 4)]),
-    LabeledBox("quiz", [(13, 14), (1, 3)]),
-  ]
-}
+import ./shapes { hall, hall_bookings, least, most }
 
 // A last line of dots says that some patches were left out.
 fn lines(list: PatchList) -> List<Text> {
@@ -38,12 +25,12 @@ const clashes: List<Text> = [
 ]
 
 test "the hall's clashes name their bookings, and never two that merely touch" {
-  expect lines(list_patches(bookings(), hall(), least_depth: 2)) == clashes
+  expect lines(list_patches(hall_bookings(), hall(), least_depth: 2)) == clashes
 }
 
 test "the hall's free and singly booked stretches are joined in time first" {
-  expect lines(list_patches(bookings(), hall(), 0, 0)) == ["15..17 x 2..4"]
-  expect lines(list_patches(bookings(), hall(), 1, 1)) == [
+  expect lines(list_patches(hall_bookings(), hall(), 0, 0)) == ["15..17 x 2..4"]
+  expect lines(list_patches(hall_bookings(), hall(), 1, 1)) == [
     "9..12 x 0..1: 0 choir",
     "9..11 x 1..4: 0 choir",
     "12..17 x 0..1: 1 chess",
@@ -55,10 +42,10 @@ test "the hall's free and singly booked stretches are joined in time first" {
 }
 
 test "a limit keeps the first patches, and says whether it left any out" {
-  expect lines(list_patches(bookings(), hall(), 2, limit: 2)) == clashes[..2] + ["..."]
-  expect lines(list_patches(bookings(), hall(), 2, limit: each(5, most))) == clashes
-  expect lines(list_patches(bookings(), hall(), 3, limit: 0)) == ["..."]
-  expect lines(list_patches(bookings(), hall(), 4, limit: 0)) == []
+  expect lines(list_patches(hall_bookings(), hall(), 2, limit: 2)) == clashes[..2] + ["..."]
+  expect lines(list_patches(hall_bookings(), hall(), 2, limit: each(5, most))) == clashes
+  expect lines(list_patches(hall_bookings(), hall(), 3, limit: 0)) == ["..."]
+  expect lines(list_patches(hall_bookings(), hall(), 4, limit: 0)) == []
 }
 
 test "the space around a cube is six patches" {
@@ -135,10 +122,10 @@ test "a long staircase and many axes don't run out of stack" {
 }
 
 test "a request that makes no sense fails, and says what's wrong" {
-  expect list_patches(bookings(), hall(), -1) fails InvalidRequest.negative_least_depth
-  expect list_patches(bookings(), hall(), 0, -1) fails InvalidRequest.negative_greatest_depth
-  expect list_patches(bookings(), hall(), 2, 1) fails InvalidRequest.reversed_depths
-  expect list_patches(bookings(), hall(), 0, limit: -1) fails InvalidRequest.negative_limit
+  expect list_patches(hall_bookings(), hall(), -1) fails InvalidRequest.negative_least_depth
+  expect list_patches(hall_bookings(), hall(), 0, -1) fails InvalidRequest.negative_greatest_depth
+  expect list_patches(hall_bookings(), hall(), 2, 1) fails InvalidRequest.reversed_depths
+  expect list_patches(hall_bookings(), hall(), 0, limit: -1) fails InvalidRequest.negative_limit
   expect InvalidRequest.all.map(problem => "{problem}") == [
     "the least depth is negative",
     "the greatest depth is negative",
@@ -148,7 +135,7 @@ test "a request that makes no sense fails, and says what's wrong" {
 }
 
 test "mixed axes fail as they do for the report" {
-  boxes = bookings() + [LabeledBox("cube", [(0, 1), (0, 1), (0, 1)])]
+  boxes = hall_bookings() + [LabeledBox("cube", [(0, 1), (0, 1), (0, 1)])]
   expect measure(boxes, hall()) fails MixedDimensions { index: 4, found: 3, expected: 2 }
   expect list_patches(boxes, hall(), 0) fails MixedDimensions { index: 4, found: 3, expected: 2 }
   expect list_patches(boxes, least_depth: 0) fails MixedDimensions { index: 4, .. }

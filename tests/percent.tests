@@ -1,10 +1,6 @@
 // Percentages and status lines that were worked out by hand.
-import boxunion { LabeledBox, Overflow, Region, Report, measure }
-
-const least = Int.min_value()
-const most = Int.max_value()
-
-fn box(bounds: [(Int, Int)]) -> LabeledBox { LabeledBox("box", bounds) }
+import boxunion { Overflow, Region, Report, measure }
+import ./shapes { box, hall, hall_bookings, least, most }
 
 // Measures the box 0..covered in the region 0..whole.
 fn part_of_line(covered: Int, whole: Int) -> Report {
@@ -12,13 +8,7 @@ fn part_of_line(covered: Int, whole: Int) -> Report {
 }
 
 test "28 of the hall's 32 bay-hours are 88%" {
-  bookings = [
-    LabeledBox("choir", [(9, 12), (0, 4)]),
-    LabeledBox("chess", [(12, 17), (0, 2)]),
-    LabeledBox("yoga", [(11, 15), (1, 4)]),
-    LabeledBox("quiz", [(13, 14), (1, 3)]),
-  ]
-  report = measure(bookings, Region([(9, 17), (0, 4)]))
+  report = measure(hall_bookings(), hall())
   expect report.percent_covered() == 88 and report.status_line() == "88% covered"
 }
 

@@ -1,18 +1,18 @@
 // Scenes in two dimensions with about as many free patches as boxes. If the work grew as the square
 // of that number, these would run into the limit that `stet test` puts on a test's work.
-import boxunion { LabeledBox, Region, list_patches, union_volume }
+import boxunion { Region, list_patches, union_volume }
 import random
-import ./shapes { Bounds }
+import ./shapes { Bounds, box, staircase_step }
 
 const count = 60_000
 
 // Bookings have a bay each, unless they're in shared bays.
 type Shape = staircase | bookings_in_turn | short_bookings | long_bookings | shared_bays
 
-fn Shape.box(self, edit rng: random.Rng, at: Int) -> Bounds {
+fn Shape.bounds(self, edit rng: random.Rng, at: Int) -> Bounds {
   (start, bay) = (rng.below(count), rng.below(200))
   match self {
-    :staircase => [(0, at + 1), (0, count - at)]
+    :staircase => staircase_step(at, count)
     :bookings_in_turn => [(at, at + 1), (at, at + 1)]
     :short_bookings => [(start, start + rng.between(1, 30)), (at, at + 1)]
     :long_bookings => [(start, start + rng.between(1, count)), (at, at + 1)]
@@ -23,7 +23,7 @@ fn Shape.box(self, edit rng: random.Rng, at: Int) -> Bounds {
 test "all that's free in a plane is listed, however it's turned and whatever margins it has" {
   (shape, is_swapped) = (each(Shape.all), each(false, true))
   var rng = random.new(2 * Int(shape) + Int(is_swapped))
-  var scene = List.filled_by(count, at => shape.box(edit rng, at))
+  var scene = List.filled_by(count, at => shape.bounds(edit rng, at))
   var within = List.filled_by(2, axis => {
     last = scene.map(bounds => bounds[axis].1).max() else panic("there are boxes")
     (-rng.below(3), last + rng.below(3))
@@ -35,7 +35,7 @@ test "all that's free in a plane is listed, however it's turned and whatever mar
 
   is_mirrored = [rng.chance(0.3), rng.chance(0.3)]
   within = turned(within, is_swapped, is_mirrored)
-  var boxes = scene.map(bounds => LabeledBox("box", turned(bounds, is_swapped, is_mirrored)))
+  var boxes = scene.map(bounds => box(turned(bounds, is_swapped, is_mirrored)))
   rng.shuffle(edit boxes)
 
   space = Region(within)
