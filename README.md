@@ -191,7 +191,7 @@ or `Region` field by field with invalid bounds, or asking for `uncovered_volume(
   that holds many others.
 - That all that's free is listed in seconds for a staircase or for bookings in two dimensions, with
   or without empty boxes among them. The tables' times are measured by hand.
-- That 20,000 boxes in a staircase, or two in 300 dimensions, fit in the stack.
+- That 20,000 boxes in a chain, or two in 300 dimensions, fit in the stack.
 - That a limit spares the work of the patches that it leaves out. Even so, the first patch alone can
   take minutes (see "Where it's known to be slow").
 - Which box, axis or part of a request a failure names, and its message.

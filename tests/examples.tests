@@ -86,25 +86,6 @@ test "a flat box has a share of nothing, and doesn't stretch the region" {
   expect measure([]).within.is_empty() and measure([]).layers.is_empty()
 }
 
-// Cut up into cells, this lattice would have 64 billion.
-test "crossing plates are measured without cutting up their grid" {
-  var plates = List<LabeledBox>()
-  for axis in 0..3 {
-    for at in 0..2_000 {
-      plates.push(box(List.filled_by(3, other => if other == axis {
-        (2 * at, 2 * at + 1)
-      } else {
-        (0, 4_000)
-      })))
-    }
-  }
-
-  eighth = 2_000 * 2_000 * 2_000
-  report = measure(plates)
-  expect report.layers.map(layer => layer.volume) == [3 * eighth, 3 * eighth, eighth]
-  expect report.shares.all(share => share.volume == 2_000 * 2_000)
-}
-
 test "thin plates that cross in a cell too large to measure are no overflow" {
   long = 1 << 61
   report = measure([box([(0, long), (7, 8)]), box([(7, 8), (0, long)])])
@@ -153,47 +134,6 @@ test "what's left overflows by itself, and only if it's too large" {
   line = Region([(-1, most)])
   expect measure([box([(0, 1)])], line).uncovered_volume() == most
   expect measure([], line).uncovered_volume() fails Overflow {}
-}
-
-// Cut up into cells, this mesh would have 400 million.
-test "a fine mesh of long threads is measured without cutting it up" {
-  long = 1 << 48
-  count = 10_000
-  step = long / count
-  var threads = List<LabeledBox>()
-  for at in 0..count {
-    threads.push(box([(at * step, at * step + 1), (0, long)]))
-    threads.push(box([(0, long), (at * step, at * step + 1)]))
-  }
-
-  alone = long - count
-  report = measure(threads)
-  expect report.layers.map(layer => layer.volume) == [2 * count * alone, count * count]
-  expect report.shares.all(share => share.volume == alone)
-  expect report.uncovered_volume() fails Overflow {}
-}
-
-// Unless the search passes over whole plates, it has to look at 8 billion cells.
-test "a covered lattice is searched without cutting up its grid" {
-  space = Region([(0, 2_000), (0, 2_000), (0, 2_000)])
-  var plates = List<LabeledBox>()
-  for at in 0..2_000 {
-    plates.push(box([(at, at + 1), (0, 2_000), (0, 2_000)]))
-    plates.push(box([(0, 2_000), (at, at + 1), (0, 2_000)]))
-    plates.push(box([(0, 2_000), (0, 2_000), (at, at + 1)]))
-  }
-
-  expect find_gap(plates, space) is none
-}
-
-// The proofs leave out running out of stack, so this tries the deepest shapes.
-test "a long staircase and many axes don't run out of stack" {
-  steps = List.filled_by(20_000, at => box([(at, at + 2), (at, at + 2)]))
-  expect measure(steps).layers.map(layer => layer.volume) == [2 * 20_000 + 2, 19_999]
-
-  cubes = [box(List.filled(300, (0, 1))), box(List.filled(300, (1, 2)))]
-  report = measure(cubes)
-  expect report.shares.map(share => share.volume) == [1, 1] and not report.is_covered()
 }
 
 test "each failure says what's wrong" {

@@ -1,12 +1,39 @@
-// Grids of plates with a few other boxes among them. Cut up into cells, they would take minutes, so
-// these tests also rely on the limit that `stet test` puts on a test's work.
-import boxunion { LabeledBox, Region, find_gap, list_patches, measure, sole_shares, union_volume }
+// Grids of plates, alone or with a few other boxes among them. Cut up into cells, they would take
+// minutes, so these tests also rely on the limit that `stet test` puts on a test's work.
+import boxunion {
+  LabeledBox, Overflow, Region, find_gap, list_patches, measure, sole_shares, union_volume,
+}
 import random
 import ./shapes { Bounds, plates_in, random_tiles }
 
 const side = 1_000
 
 fn even_grid(dimensions: Int) -> List<LabeledBox> { plates_in(List.filled(dimensions, (0, side))) }
+
+// Cut up into cells, this lattice would have 64 billion.
+test "crossing plates are measured without cutting up their grid" {
+  eighth = 2_000 * 2_000 * 2_000
+  report = measure(plates_in(List.filled(3, (0, 4_000))))
+  expect report.layers.map(layer => layer.volume) == [3 * eighth, 3 * eighth, eighth]
+  expect report.shares.all(share => share.volume == 2_000 * 2_000)
+}
+
+// Cut up into cells, this mesh would have 400 million.
+test "a fine mesh of long threads is measured without cutting it up" {
+  long = 1 << 48
+  count = 10_000
+  alone = long - count
+  report = measure(plates_in([(0, long), (0, long)], spacing: long.ceil_div(count)))
+  expect report.layers.map(layer => layer.volume) == [2 * count * alone, count * count]
+  expect report.shares.all(share => share.volume == alone)
+  expect report.uncovered_volume() fails Overflow {}
+}
+
+// Unless the search passes over whole plates, it has to look at 8 billion cells.
+test "a covered lattice is searched without cutting up its grid" {
+  space = List.filled(3, (0, 2_000))
+  expect find_gap(plates_in(space, spacing: 1), Region(space)) is none
+}
 
 test "a box in a grid doesn't make the union or the shares cut the grid up" {
   boxes = even_grid(6) + [LabeledBox("cube", List.filled(6, (110, 890)))]

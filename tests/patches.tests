@@ -109,18 +109,6 @@ test "with no boxes, a region with some volume is the one patch" {
   expect lines(list_patches([], least_depth: 0)) == []
 }
 
-test "a long staircase and many axes don't run out of stack" {
-  steps = List.filled_by(20_000, at => LabeledBox("step", [(at, at + 2), (at, at + 2)]))
-  expect list_patches(steps, least_depth: 2).patches.size == 19_999
-
-  cubes = [
-    LabeledBox("low", List.filled(300, (0, 1))),
-    LabeledBox("high", List.filled(300, (1, 2))),
-  ]
-  expect list_patches(cubes, least_depth: 1).patches.map(patch => patch.bounds)
-    == cubes.map(cube => cube.bounds)
-}
-
 test "a request that makes no sense fails, and says what's wrong" {
   expect list_patches(hall_bookings(), hall(), -1) fails InvalidRequest.negative_least_depth
   expect list_patches(hall_bookings(), hall(), 0, -1) fails InvalidRequest.negative_greatest_depth

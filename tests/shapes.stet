@@ -24,16 +24,17 @@ pub fn hall_bookings() -> List<LabeledBox> {
 }
 
 // A plate spans a block on every axis but its own.
-pub fn plate(take block: Bounds, axis: Int, span: (Int, Int)) -> Bounds {
-  block[axis] = span
-  block
+pub fn plate(block: Bounds, axis: Int, span: (Int, Int)) -> Bounds {
+  var bounds = copy block
+  bounds[axis] = span
+  bounds
 }
 
-// Every other position on each axis has a plate that's one spot thick.
-pub fn plates_in(block: Bounds) -> List<LabeledBox> {
+// Makes a grid of plates that are one spot thick, and begin `spacing` apart on each axis.
+pub fn plates_in(block: Bounds, spacing: Int = 2) -> List<LabeledBox> {
   var plates = List<LabeledBox>()
   for axis, (from, to) in block {
-    for at in from..to by 2 { plates.push(box(plate(block, axis, (at, at + 1)))) }
+    for at in from..to by spacing { plates.push(box(plate(block, axis, (at, at + 1)))) }
   }
 
   plates
