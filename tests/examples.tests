@@ -1,7 +1,7 @@
 // Cases that were worked out by hand.
 import boxunion {
-  InvalidBounds, LabeledBox, Layer, MixedDimensions, Overflow, Region, Share, find_gap, measure,
-  sole_shares, union_volume,
+  InvalidBounds, LabeledBox, Layer, MixedDimensions, Overflow, Region, Share, find_gap,
+  list_patches, measure, sole_shares, union_volume,
 }
 import ./shapes { box, least, most }
 
@@ -34,10 +34,25 @@ test "boxes need the same dimensions as each other and the region" {
   }
 }
 
+test "an empty box still has its axes counted" {
+  boxes = [box([(3, 3), (0, 1), (0, 1)]), box([(0, 1), (0, 1)]), box([(0, 1)])]
+  expect measure(boxes) fails MixedDimensions { index: 1, found: 2, expected: 3 }
+  expect list_patches(boxes, none, 0) fails MixedDimensions { index: 1, found: 2, expected: 3 }
+}
+
 test "a union is exact up to the largest Int, and reported beyond it" {
   expect union_volume([box([(0, most)]), box([(0, most)]), box([(5, 9)])]) == most
   expect union_volume([box([(0, most)]), box([(-5, -4)])]) fails Overflow {}
   expect union_volume([box([(least, most)])]) fails Overflow {}
+}
+
+test "the shares fail if the union overflows, even where each would be 0" {
+  twins = List.filled(2, box([(0, 4_294_967_296), (0, 2_147_483_648)]))
+  expect sole_shares(twins) fails Overflow {}
+
+  narrower = Region([(1, 4_294_967_296), (0, 2_147_483_648)])
+  expect sole_shares(twins, narrower).map(share => share.volume) == [0, 0]
+  expect union_volume(twins, narrower) == 9_223_372_034_707_292_160
 }
 
 test "a huge region or box is no overflow if the answer fits" {
@@ -84,6 +99,18 @@ test "a flat box has a share of nothing, and doesn't stretch the region" {
   expect report.within == Region([(0, 3), (0, 2)])
   expect report.shares.map(share => share.volume) == [0, 6]
   expect measure([]).within.is_empty() and measure([]).layers.is_empty()
+}
+
+test "if every box is empty, so is the default region, and a given one is all uncovered" {
+  boxes = [box([(5, 5), (0, 9)]), box([(1, 7), (3, 3)])]
+  report = measure(boxes)
+  expect report.within.dimensions() == 2 and report.within.volume() == 0
+  expect report.union == 0 and report.layers.is_empty()
+  expect report.shares.map(share => share.volume) == [0, 0]
+  expect report.status_line() == "fully covered"
+
+  given = measure(boxes, Region([(0, 9), (0, 9)]))
+  expect given.status_line() == "0% covered" and given.uncovered_volume() == 81
 }
 
 test "thin plates that cross in a cell too large to measure are no overflow" {
@@ -138,7 +165,12 @@ test "what's left overflows by itself, and only if it's too large" {
 
 test "each failure says what's wrong" {
   expect "{MixedDimensions { index: 3, found: 1, expected: 2 }}" == "box 3 has 1 axis, not 2"
+  expect "{MixedDimensions { index: 1, found: 2, expected: 3 }}" == "box 1 has 2 axes, not 3"
   expect "{InvalidBounds.no_axes}" == "a box needs at least one axis"
   expect "{InvalidBounds.reversed(1)}" == "the bounds on axis 1 end before they begin"
   expect "{Overflow {}}" == "the volume is more than 9223372036854775807"
+}
+
+test "making a box names the first axis whose bounds are reversed" {
+  expect LabeledBox("box", [(0, 1), (5, 2), (9, 3)]) fails InvalidBounds.reversed(1)
 }

@@ -2,13 +2,13 @@
 import boxunion {
   InvalidRequest, LabeledBox, MixedDimensions, Overflow, PatchList, Region, list_patches, measure,
 }
-import ./shapes { hall, hall_bookings, least, most }
+import ./shapes { box, hall, hall_bookings, least, most }
 
 // A last line of dots says that some patches were left out.
 fn lines(list: PatchList) -> List<Text> {
   var shown = list.patches.map(patch => {
     bounds = patch.bounds.spans.map(span => "{span.from}..{span.to}").join(" x ")
-    names = patch.boxes.map(box => "{box.index} {box.label}").join(", ")
+    names = patch.boxes.map(named => "{named.index} {named.label}").join(", ")
     if names.is_empty() { bounds } else { "{bounds}: {names}" }
   })
 
@@ -75,6 +75,37 @@ test "twins are different boxes, and a flat box splits nothing" {
     == ["7..9: 1 a, 2 a", "9..12", "12..13: 4 b"]
 }
 
+test "the order of the axes shapes the patches" {
+  boxes = [box([(2, 3), (0, 1)]), box([(2, 4), (1, 2)])]
+  expect lines(list_patches(boxes, Region([(0, 5), (0, 3)]), 0, 0))
+    == ["0..2 x 0..2", "0..5 x 2..3", "3..5 x 0..1", "4..5 x 1..2"]
+
+  swapped = [box([(0, 1), (2, 3)]), box([(1, 2), (2, 4)])]
+  expect lines(list_patches(swapped, Region([(0, 3), (0, 5)]), 0, 0))
+    == ["0..3 x 0..2", "0..1 x 3..4", "0..3 x 4..5", "2..3 x 2..4"]
+}
+
+test "a list can mix free and covered patches" {
+  frame = [
+    box([(0, 3), (0, 1)]),
+    box([(0, 3), (2, 3)]),
+    box([(0, 1), (0, 3)]),
+    box([(2, 3), (0, 3)]),
+  ]
+
+  expect lines(list_patches(frame, none, 0, 1, limit: 3))
+    == ["0..1 x 1..2: 2 box", "1..2 x 0..1: 0 box", "1..2 x 1..2", "..."]
+}
+
+test "a depth that's skipped has a layer of 0, and no patches" {
+  boxes = [box([(0, 6)]), box([(2, 4)]), box([(2, 4)])]
+  report = measure(boxes)
+  expect report.layers.map(layer => layer.volume) == [4, 0, 2]
+  expect report.shares.map(share => share.volume) == [4, 0, 0]
+  expect lines(list_patches(boxes, none, 2, 2, limit: 0)) == []
+  expect lines(list_patches(boxes, none, 1, 2)) == ["0..2: 0 box", "4..6: 0 box"]
+}
+
 test "patches are listed even where the union overflows" {
   addresses = (0, 1 << 32)
   packets = Region([addresses, addresses, (0, 65_536)])
@@ -109,6 +140,12 @@ test "with no boxes, a region with some volume is the one patch" {
   expect lines(list_patches([], least_depth: 0)) == []
 }
 
+test "with only empty boxes, a region with some volume is the one patch" {
+  boxes = [box([(5, 5), (0, 9)]), box([(1, 7), (3, 3)])]
+  expect lines(list_patches(boxes, Region([(0, 9), (0, 9)]), 0)) == ["0..9 x 0..9"]
+  expect lines(list_patches(boxes, least_depth: 0)) == []
+}
+
 test "a request that makes no sense fails, and says what's wrong" {
   expect list_patches(hall_bookings(), hall(), -1) fails InvalidRequest.negative_least_depth
   expect list_patches(hall_bookings(), hall(), 0, -1) fails InvalidRequest.negative_greatest_depth
@@ -120,6 +157,19 @@ test "a request that makes no sense fails, and says what's wrong" {
     "the greatest depth is below the least",
     "the limit is negative",
   ]
+}
+
+test "if several things are wrong, the depths come first, then the limit, and then the axes" {
+  mixed = [box([(0, 1)]), box([(0, 1), (0, 1)])]
+  expect list_patches(mixed, none, -1, -2, -1) fails InvalidRequest.negative_least_depth
+  expect list_patches(mixed, none, 2, -1, -1) fails InvalidRequest.negative_greatest_depth
+  expect list_patches(mixed, none, 2, 1, -1) fails InvalidRequest.reversed_depths
+  expect list_patches(mixed, none, 1, 2, -1) fails InvalidRequest.negative_limit
+  expect list_patches(mixed, none, 1, 2, 0) fails MixedDimensions {
+    index: 1,
+    found: 2,
+    expected: 1,
+  }
 }
 
 test "mixed axes fail as they do for the report" {
