@@ -143,7 +143,7 @@ pub fn measure(boxes: [LabeledBox], within: Region? = none) -> Report
     within: space,
     union: totals.union,
     layers: number_layers(totals.by_depth),
-    shares: label_shares(boxes, totals.sole),
+    shares: label_shares(boxes, totals.shares),
     gap,
   }
 }
@@ -172,7 +172,7 @@ pub fn sole_shares(boxes: [LabeledBox], within: Region? = none) -> List<Share>
   claim terminates
 
   totals = division.measure(bounds_of(boxes), region_to_measure(boxes, within), depth_limit: 2)
-  label_shares(boxes, totals.sole)
+  label_shares(boxes, totals.shares)
 }
 
 // Returns a spot in the region that no box covers, or none if the boxes cover it all. A spot is a

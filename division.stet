@@ -8,16 +8,16 @@ import ./exact { depth_at, exact_layer, exact_share, exact_union, is_alone_at }
 import ./flat_boxes { FlatBoxes }
 import ./region { Overflow, Region, Span, exact_volume, is_inside }
 import ./slabs {
-  Amount, Patch, Slab, Slabs, are_shares_of, are_volumes_of, boxes_in, counted_depth, depth_in,
+  Amount, Slab, Slabs, SoleVolume, are_shares_of, are_volumes_of, boxes_in, counted_depth, depth_in,
   saturated, slab_layer, slab_share, volume_of_box,
 }
 import ./spots { cut_adds_up, lists_every_spot, meets, spots_of }
 
-// A box that covers a part of the current cell, and the number of axes on which it falls short of
-// spanning that cell.
-type Piece { box: Size, short_axes: Int }
+// A box that overlaps the current cell, and the number of axes on which it falls short of spanning
+// that cell.
+type NearBox { box: Size, short_axes: Int }
 
-fn Piece.is_slab(self) -> Bool { @short_axes == 1 }
+fn NearBox.is_slab(self) -> Bool { @short_axes == 1 }
 
 // The boxes that span a cell: how many there are, and which one it is if there's only one.
 type Cover { depth: Int = 0, last_box: Size = 0 }
@@ -28,7 +28,7 @@ pub data Totals {
   // that's deeper.
   by_depth: List<Int>,
   // The volume that each box covers alone. It takes a depth limit of 2 or more to tell.
-  sole: List<Int>,
+  shares: List<Int>,
 }
 
 pub spec fn Totals.layer(self, depth: Int) -> Int { @by_depth.get(depth - 1) else 0 }
@@ -38,8 +38,9 @@ type Division {
   depth_limit: Int,
   cell: Region,
   totals: Totals,
-  // A stack, with the pieces of each cell above those of the cell that it was cut from.
-  pieces: List<Piece> = [],
+  // A stack of the boxes that cover only a part of a cell. Each cell's are above those of the cell
+  // that it was cut from.
+  partial: List<NearBox> = [],
   slabs: Slabs,
 }
 
@@ -58,9 +59,9 @@ pub fn measure(boxes: [read Region], within: Region, depth_limit: Int) -> Totals
     }
   }
 
-  claim if succeeds { result.sole.size == boxes.size }
+  claim if succeeds { result.shares.size == boxes.size }
   claim if succeeds and depth_limit > 1 {
-    every box, share in result.sole { share == exact_share(boxes, within.spans, box) }
+    every box, share in result.shares { share == exact_share(boxes, within.spans, box) }
   }
 
   claim terminates
@@ -70,22 +71,22 @@ pub fn measure(boxes: [read Region], within: Region, depth_limit: Int) -> Totals
     depth_limit,
     cell: within,
     slabs: Slabs(within.dimensions()),
-    totals: Totals { union: 0, by_depth: [], sole: List.filled(boxes.size, 0) },
+    totals: Totals { union: 0, by_depth: [], shares: List.filled(boxes.size, 0) },
   }
 
   var cover = Cover {}
   for box, bounds in boxes {
-    invariant are_in_cell(division.pieces, cover, boxes, within.spans)
-    invariant cover.depth + division.pieces.size <= box
+    invariant are_in_cell(division.partial, cover, boxes, within.spans)
+    invariant cover.depth + division.partial.size <= box
     invariant every spot in spots_of(within.spans) {
-      depth_by(division.pieces, cover, boxes, spot) == depth_at(spot, boxes[..box])
+      depth_by(division.partial, cover, boxes, spot) == depth_at(spot, boxes[..box])
     }
 
     if not bounds.overlaps(within) { continue }
 
-    piece = Piece { box, short_axes: count_short_axes(bounds, within) }
-    proof keeping(division.pieces, cover, boxes, within.spans, piece)
-    division.keep(piece, edit cover)
+    near = NearBox { box, short_axes: count_short_axes(bounds, within) }
+    proof keeping(division.partial, cover, boxes, within.spans, near)
+    division.keep(near, edit cover)
   }
 
   division.visit(0, cover, 0)
@@ -104,16 +105,16 @@ fn count_short_axes(box: Region, cell: Region) -> Int {
   short_axes
 }
 
-// Adds a box that overlaps the current cell to its pieces, or to its cover if it spans the cell.
-fn Division.keep(edit self, piece: Piece, edit cover: Cover) {
+// Adds a box to the current cell's partial ones, or to its cover if the box spans the cell.
+fn Division.keep(edit self, near: NearBox, edit cover: Cover) {
   proved require cover.depth < 1 << 48
 
   claim never panics
 
-  if piece.short_axes > 0 {
-    @pieces.push(piece)
+  if near.short_axes > 0 {
+    @partial.push(near)
   } else {
-    cover = Cover { depth: cover.depth + 1, last_box: piece.box }
+    cover = Cover { depth: cover.depth + 1, last_box: near.box }
   }
 }
 
@@ -124,7 +125,7 @@ fn Totals.count(edit self, depth: Int, volume: Int) fails Overflow {
 
   claim fails == (old @union + volume > Int.max_value())
   claim if succeeds {
-    @has_sound_layers() and @union == old @union + volume and @sole == old @sole
+    @has_sound_layers() and @union == old @union + volume and @shares == old @shares
   }
 
   claim if succeeds {
@@ -138,8 +139,8 @@ fn Totals.count(edit self, depth: Int, volume: Int) fails Overflow {
   @by_depth[depth - 1] += volume
 }
 
-// Measures the current cell, whose pieces start at `first`. If it has to be cut, it's the turn of
-// axis `start`.
+// Measures the current cell, whose partial boxes start at `first`. If it has to be cut, it's the
+// turn of axis `start`.
 // allow(deep-input): each cut halves the faces on its axis.
 fn Division.visit(edit self, first: Int, cover: Cover, start: Int) fails Overflow {
   proved require @is_at_cell(first, cover), 0 <= start < @cell.spans.size
@@ -150,24 +151,24 @@ fn Division.visit(edit self, first: Int, cover: Cover, start: Int) fails Overflo
   claim terminates
   decreases (girth(@cell.spans), 0)
 
-  if @pieces.size == first or cover.depth >= @depth_limit { return @count_whole_cell(cover) }
+  if @partial.size == first or cover.depth >= @depth_limit { return @count_whole_cell(cover) }
 
-  if @pieces[first..].all(piece => piece.is_slab()) { return @count_slabs(first, cover) }
+  if @partial[first..].all(near => near.is_slab()) { return @count_slabs(first, cover) }
 
   // A cut along a slab only pays if it may leave a cell at the depth limit, and never in a grid.
-  cuts_slabs = cover.depth + (@pieces.size - first) >= @depth_limit
+  cuts_slabs = cover.depth + (@partial.size - first) >= @depth_limit
     and not cuts.is_grid(
-      @pieces[first..],
+      @partial[first..],
       @cell,
-      piece => piece.is_slab(),
-      (piece, axis) => @boxes.get(piece.box, axis),
+      near => near.is_slab(),
+      (near, axis) => @boxes.get(near.box, axis),
     )
-  proof if @pieces[first..].first_where(piece => not piece.is_slab()) is some(piece) {
-    has_a_face(@boxes.all[piece.box].spans, @cell.spans)
+  proof if @partial[first..].first_where(near => not near.is_slab()) is some(near) {
+    has_a_face(@boxes.all[near.box].spans, @cell.spans)
   }
 
-  cut = cuts.at_median(@pieces[first..], @cell, start, (piece, axis) => {
-    if cuts_slabs or not piece.is_slab() { @boxes.get(piece.box, axis) } else { none }
+  cut = cuts.at_median(@partial[first..], @cell, start, (near, axis) => {
+    if cuts_slabs or not near.is_slab() { @boxes.get(near.box, axis) } else { none }
   })
 
   whole = @cell.spans[cut.axis]
@@ -194,29 +195,29 @@ fn Division.count_whole_cell(edit self, cover: Cover) fails Overflow {
 
   volume = @cell.volume()
   @totals.count(min(cover.depth, @depth_limit), volume)
-  if cover.depth == 1 { @totals.sole[cover.last_box] += volume }
+  if cover.depth == 1 { @totals.shares[cover.last_box] += volume }
 }
 
 fn Division.count_slabs(edit self, first: Int, cover: Cover) fails Overflow {
   proved require @is_at_cell(first, cover), cover.depth < @depth_limit
-  proved require every piece in @pieces[first..] { piece.is_slab() }
+  proved require every near in @partial[first..] { near.is_slab() }
 
   claim fails == (old self).overflows_with(old @cell.spans)
   claim if succeeds { @has_counted(@cell.spans, old self) }
 
-  spec pieces = @pieces[first..]
-  for at, piece in @pieces[first..] {
+  spec all_slabs = @partial[first..]
+  for at, near in @partial[first..] {
     invariant @slabs.dimensions() == @cell.spans.size
     invariant every slab in @slabs.added { is_slab_in(slab, @boxes.all, @cell.spans) }
     invariant every spot in spots_of(@cell.spans) {
-      depth_in(@slabs.added, spot) == depth_by(pieces[..at], Cover {}, @boxes.all, spot)
+      depth_in(@slabs.added, spot) == depth_by(all_slabs[..at], Cover {}, @boxes.all, spot)
     }
 
-    prove pieces[..at + 1] == pieces[..at] + [piece]
-    add_slab(edit @slabs, piece.box, @boxes, @cell)
+    prove all_slabs[..at + 1] == all_slabs[..at] + [near]
+    add_slab(edit @slabs, near.box, @boxes, @cell)
   }
 
-  prove pieces[..pieces.size] == pieces
+  prove all_slabs[..all_slabs.size] == all_slabs
   spec cell = SlabCell {
     boxes: @boxes.all,
     spans: @cell.spans,
@@ -228,7 +229,7 @@ fn Division.count_slabs(edit self, first: Int, cover: Cover) fails Overflow {
   prove cell.is_valid()
   @slabs.measure(@cell, @depth_limit - cover.depth)
   @totals.count_layers(@slabs.volumes, cover, @depth_limit, proof_only(cell))
-  @totals.count_shares(@slabs.volumes[0], @slabs.patches, cover, proof_only(cell))
+  @totals.count_shares(@slabs.volumes[0], @slabs.sole_volumes, cover, proof_only(cell))
 }
 
 // Item i of `volumes` is what i slabs cover, on top of the cell's own cover.
@@ -248,7 +249,7 @@ fn Totals.count_layers(
   claim fails == (old @union + exact_union(cell.boxes, cell.spans) > Int.max_value())
   claim if succeeds {
     @has_sound_layers()
-      and @sole == old @sole
+      and @shares == old @shares
       and @has_layers_added(old self, cell.boxes, cell.spans, depth_limit)
   }
 
@@ -270,24 +271,26 @@ fn Totals.count_layers(
 fn Totals.count_shares(
   edit self,
   bare: Amount,
-  patches: [Patch],
+  sole_volumes: [SoleVolume],
   cover: Cover,
   cell: ProofOnly<SlabCell>,
 ) {
-  proved require cell.is_valid(), cover == cell.cover, @sole.size == cell.boxes.size
+  proved require cell.is_valid(), cover == cell.cover, @shares.size == cell.boxes.size
   proved require bare == saturated(slab_layer(cell.slabs, cell.spans, cell.limit - cover.depth, 0))
-  proved require are_shares_of(patches, cell.slabs, cell.spans)
-  proved require every share in @sole { 0 <= share <= @union - exact_union(cell.boxes, cell.spans) }
-
-  claim @union == old @union and @by_depth == old @by_depth and @sole.size == cell.boxes.size
-  claim every box, share in @sole {
-    share == (old @sole)[box] + exact_share(cell.boxes, cell.spans, box) and 0 <= share <= @union
+  proved require are_shares_of(sole_volumes, cell.slabs, cell.spans)
+  proved require every share in @shares {
+    0 <= share <= @union - exact_union(cell.boxes, cell.spans)
   }
 
-  prove every box in 0..@sole.size {
+  claim @union == old @union and @by_depth == old @by_depth and @shares.size == cell.boxes.size
+  claim every box, share in @shares {
+    share == (old @shares)[box] + exact_share(cell.boxes, cell.spans, box) and 0 <= share <= @union
+  }
+
+  prove every box in 0..@shares.size {
     exact_share(cell.boxes, cell.spans, box)
         == if cover.depth == 0 {
-          volume_of_box(patches, box)
+          volume_of_box(sole_volumes, box)
         } else if cover.depth == 1 and box == cover.last_box {
           Int(bare)
         } else {
@@ -298,19 +301,20 @@ fn Totals.count_shares(
     shares_among_slabs(cell, box)
   }
 
-  if cover.depth == 1 { @sole[cover.last_box] += Int(bare) }
+  if cover.depth == 1 { @shares[cover.last_box] += Int(bare) }
   if cover.depth == 0 {
-    for at, patch in patches {
-      invariant @sole.size == cell.boxes.size
-      invariant every box, share in @sole {
-        share == (old @sole)[box] + volume_of_box(patches[..at], box)
+    for at, sole in sole_volumes {
+      invariant @shares.size == cell.boxes.size
+      invariant every box, share in @shares {
+        share == (old @shares)[box] + volume_of_box(sole_volumes[..at], box)
       }
 
-      prove patches[..at + 1] == patches[..at] + [patch]
-      prove patches == patches[..at + 1] + patches[at + 1..]
-      prove volume_of_box(patches, patch.box)
-        == volume_of_box(patches[..at + 1], patch.box) + volume_of_box(patches[at + 1..], patch.box)
-      @sole[patch.box] += Int(patch.volume)
+      prove sole_volumes[..at + 1] == sole_volumes[..at] + [sole]
+      prove sole_volumes == sole_volumes[..at + 1] + sole_volumes[at + 1..]
+      prove volume_of_box(sole_volumes, sole.box)
+        == volume_of_box(sole_volumes[..at + 1], sole.box)
+          + volume_of_box(sole_volumes[at + 1..], sole.box)
+      @shares[sole.box] += Int(sole.volume)
     }
   }
 }
@@ -318,7 +322,7 @@ fn Totals.count_shares(
 // Adds a box that falls short of the cell on just one axis.
 fn add_slab(edit slabs: Slabs, box: Size, boxes: FlatBoxes, cell: Region) {
   proved require slabs.dimensions() == boxes.dimensions == cell.spans.size
-  proved require is_in_cell(Piece { box, short_axes: 1 }, boxes.all, cell.spans)
+  proved require is_in_cell(NearBox { box, short_axes: 1 }, boxes.all, cell.spans)
 
   claim slabs.dimensions() == cell.spans.size
   claim slabs.added.last() is some(slab)
@@ -348,38 +352,38 @@ fn Division.visit_half(edit self, first: Int, cover: Cover, axis: Int, half: Spa
   decreases (girth(@cell.spans.with_item_at(axis, half)), 1)
 
   spec cell = @cell.spans
-  spec stack = @pieces
+  spec stack = @partial
   whole = replace(edit @cell.spans[axis], half)
-  end = @pieces.size
+  end = @partial.size
   var half_cover = cover
   proof narrowing_cover(stack[first..], cover, @boxes.all, cell, axis, half)
   for at in first..end {
-    // The whole cell's pieces stay as they are, under those of the half.
-    invariant stack.is_prefix_of(@pieces)
-    invariant are_in_cell(@pieces[end..], half_cover, @boxes.all, @cell.spans)
-    invariant half_cover.depth + (@pieces.size - end) <= cover.depth + (at - first)
+    // The whole cell's partial boxes stay as they are, under those of the half.
+    invariant stack.is_prefix_of(@partial)
+    invariant are_in_cell(@partial[end..], half_cover, @boxes.all, @cell.spans)
+    invariant half_cover.depth + (@partial.size - end) <= cover.depth + (at - first)
     invariant every spot in spots_of(@cell.spans) {
-      depth_by(@pieces[end..], half_cover, @boxes.all, spot)
+      depth_by(@partial[end..], half_cover, @boxes.all, spot)
         == depth_by(stack[first..at], cover, @boxes.all, spot)
     }
 
-    piece = @pieces[at]
-    span = @boxes.span(piece.box, axis)
-    prove stack[first..at + 1] == stack[first..at] + [piece]
-    prove is_in_cell(piece, @boxes.all, cell)
+    near = @partial[at]
+    span = @boxes.span(near.box, axis)
+    prove stack[first..at + 1] == stack[first..at] + [near]
+    prove is_in_cell(near, @boxes.all, cell)
     if not span.overlaps(half) { continue }
 
-    short_axes = piece.short_axes - Int(span.covers(half) and not span.covers(whole))
-    proof narrowing(@boxes.all[piece.box].spans, cell, axis, half)
-    proof keeping(@pieces[end..], half_cover, @boxes.all, @cell.spans, Piece {
-      ..piece,
+    short_axes = near.short_axes - Int(span.covers(half) and not span.covers(whole))
+    proof narrowing(@boxes.all[near.box].spans, cell, axis, half)
+    proof keeping(@partial[end..], half_cover, @boxes.all, @cell.spans, NearBox {
+      ..near,
       short_axes,
     })
 
-    @keep(Piece { ..piece, short_axes }, edit half_cover)
+    @keep(NearBox { ..near, short_axes }, edit half_cover)
   }
 
   @visit(end, half_cover, (axis + 1) % @cell.dimensions())
-  @pieces.truncate(end)
+  @partial.truncate(end)
   @cell.spans[axis] = whole
 }

@@ -16,12 +16,12 @@ type Edge { at: Int, box: Size, step: Int } where step == 1 or step == -1
 pub type Amount = u64
 
 // A volume that one box covers alone. A box may have several.
-pub data Patch { box: Size, volume: Amount }
+pub data SoleVolume { box: Size, volume: Amount }
 
-fn scale(edit patches: [Patch], factor: Amount) {
-  claim is_scaled(patches, old patches, factor)
+fn scale(edit sole_volumes: [SoleVolume], factor: Amount) {
+  claim is_scaled(sole_volumes, old sole_volumes, factor)
 
-  for edit patch in patches { patch.volume = patch.volume.saturating_mul(factor) }
+  for edit sole in sole_volumes { sole.volume = sole.volume.saturating_mul(factor) }
 }
 
 // One of these serves every cell in turn, so that its lists are only allocated once.
@@ -33,7 +33,7 @@ pub type Slabs {
   spare: List<Amount> = [],
   // Item i is the volume that exactly i slabs cover.
   pub readonly volumes: List<Amount> = [],
-  pub readonly patches: List<Patch> = [],
+  pub readonly sole_volumes: List<SoleVolume> = [],
   pub readonly added: ProofOnly<List<Slab>> = proof_only([]),
 }
   claim every axis, edges in @edges { are_edges_of(edges, @added, axis) }
@@ -61,8 +61,8 @@ pub fn Slabs.add(edit self, box: Size, axis: Int, span: Span) {
   @edges[axis].push(Edge { at: span.to, box, step: -1 })
 }
 
-// Works out `volumes` and `patches`, and forgets the slabs. A depth of `depth_limit` or more may be
-// counted under any other such depth.
+// Works out `volumes` and `sole_volumes`, and forgets the slabs. A depth of `depth_limit` or more
+// may be counted under any other such depth.
 pub fn Slabs.measure(edit self, cell: Region, depth_limit: Int) {
   proved require cell.spans.size == @dimensions(), depth_limit > 0
   proved require every slab in @added {
@@ -70,10 +70,10 @@ pub fn Slabs.measure(edit self, cell: Region, depth_limit: Int) {
   }
 
   claim are_volumes_of(@volumes, old @added, cell.spans, depth_limit)
-  claim are_shares_of(@patches, old @added, cell.spans)
+  claim are_shares_of(@sole_volumes, old @added, cell.spans)
   claim @added.is_empty() and @dimensions() == (old self).dimensions()
 
-  @patches.clear()
+  @sole_volumes.clear()
   @volumes.clear()
   @volumes.push(1)
 
@@ -82,19 +82,19 @@ pub fn Slabs.measure(edit self, cell: Region, depth_limit: Int) {
   for axis, side in cell.spans {
     // After each pass, the answers are right for the axes so far.
     invariant are_volumes_of(@volumes, @added, cell.spans[..axis], depth_limit)
-      and are_shares_of(@patches, @added, cell.spans[..axis])
+      and are_shares_of(@sole_volumes, @added, cell.spans[..axis])
 
-    spec before = @patches
-    earlier_patches = @patches.size
+    spec before = @sole_volumes
+    first_new = @sole_volumes.size
     @sweep(axis, side, depth_limit)
 
-    spec swept = @patches[earlier_patches..]
+    spec swept = @sole_volumes[first_new..]
 
     // A slab is alone only where every other axis is uncovered.
-    scale(edit @patches[..earlier_patches], @lengths[0])
-    scale(edit @patches[earlier_patches..], @volumes[0])
+    scale(edit @sole_volumes[..first_new], @lengths[0])
+    scale(edit @sole_volumes[first_new..], @volumes[0])
     proof shares_with_one_more_axis(
-      @added, cell.spans, axis, depth_limit, @volumes, @lengths, before, swept, @patches,
+      @added, cell.spans, axis, depth_limit, @volumes, @lengths, before, swept, @sole_volumes,
     )
 
     convolve(@volumes, @lengths, edit @spare)
@@ -108,17 +108,18 @@ pub fn Slabs.measure(edit self, cell: Region, depth_limit: Int) {
   @added = proof_only([])
 }
 
-// Works out one axis's `lengths`, and adds a patch for each length that one slab covers alone.
+// Works out one axis's `lengths`, and adds a sole volume for each length that one slab covers
+// alone.
 fn Slabs.sweep(edit self, axis: Int, side: Span, depth_limit: Int) {
   proved require 0 <= axis < @dimensions(), depth_limit > 0
   proved require every slab in @added { slab.axis != axis or side.covers(slab.span) }
 
   claim @added == old @added and @dimensions() == (old self).dimensions()
   claim are_lengths_of(@lengths, @added, axis, side, depth_limit)
-  claim (old @patches).is_prefix_of(@patches)
-  claim are_patches_of(@patches[(old @patches).size..], @added)
+  claim (old @sole_volumes).is_prefix_of(@sole_volumes)
+  claim belong_to_slabs(@sole_volumes[(old @sole_volumes).size..], @added)
   claim every box: Size {
-    volume_of_box(@patches[(old @patches).size..], box)
+    volume_of_box(@sole_volumes[(old @sole_volumes).size..], box)
       == length_alone(@added, axis, side.from, side.to, box)
   }
 
@@ -126,7 +127,7 @@ fn Slabs.sweep(edit self, axis: Int, side: Span, depth_limit: Int) {
   @edges[axis].sort_by(edge => edge.at)
   proof order_is_free(unsorted, @edges[axis], @added, axis)
   spec edges = @edges[axis]
-  spec earlier = @patches
+  spec earlier = @sole_volumes
   prove every edge in edges { side.from <= edge.at <= side.to }
 
   @lengths.clear()
@@ -142,19 +143,20 @@ fn Slabs.sweep(edit self, axis: Int, side: Span, depth_limit: Int) {
     }
 
     invariant every box: Size {
-      volume_of_box(@patches[earlier.size..], box) == length_alone(@added, axis, side.from, at, box)
+      volume_of_box(@sole_volumes[earlier.size..], box)
+        == length_alone(@added, axis, side.from, at, box)
     }
 
     proof between_edges(edges, @added, axis, passed, at, edge.at)
     proof one_more_stretch(@added, axis, side.from, at, edge.at, depth_limit, depth, open_boxes)
-    spec patches = @patches[earlier.size..]
+    spec sole_volumes = @sole_volumes[earlier.size..]
     length = distance(at, edge.at)
     if length > 0 {
       @lengths[min(depth, depth_limit)] += length
       if depth == 1 {
-        @patches.push(Patch { box: Size(open_boxes), volume: length })
-        prove @patches[earlier.size..]
-          == patches + [Patch { box: Size(open_boxes), volume: length }]
+        @sole_volumes.push(SoleVolume { box: Size(open_boxes), volume: length })
+        prove @sole_volumes[earlier.size..]
+          == sole_volumes + [SoleVolume { box: Size(open_boxes), volume: length }]
       }
     }
 
@@ -239,15 +241,15 @@ pub spec fn slab_share(slabs: [Slab], cell: [Span], box: Int) -> Int {
 
 pub spec fn saturated(exact: Int) -> Int { min(exact, u64.max_value()) }
 
-pub spec fn volume_of_box(patches: [Patch], box: Int) -> Int {
+pub spec fn volume_of_box(sole_volumes: [SoleVolume], box: Int) -> Int {
   claim result >= 0
 
-  patches.sum(patch => if patch.box == box { Int(patch.volume) } else { 0 })
+  sole_volumes.sum(sole => if sole.box == box { Int(sole.volume) } else { 0 })
 }
 
-pub spec fn are_patches_of(patches: [Patch], slabs: [Slab]) -> Bool {
-  every patch in patches {
-    any slab in slabs { slab.box == patch.box }
+pub spec fn belong_to_slabs(sole_volumes: [SoleVolume], slabs: [Slab]) -> Bool {
+  every sole in sole_volumes {
+    any slab in slabs { slab.box == sole.box }
   }
 }
 
@@ -260,8 +262,8 @@ pub spec fn are_volumes_of(volumes: [Amount], slabs: [Slab], cell: [Span], limit
     and every spot in spots_of(cell) { counted_depth(slabs, spot, limit) < volumes.size }
 }
 
-pub spec fn are_shares_of(patches: [Patch], slabs: [Slab], cell: [Span]) -> Bool {
-  are_patches_of(patches, slabs) and every box: Size {
-    saturated(volume_of_box(patches, box)) == saturated(slab_share(slabs, cell, box))
+pub spec fn are_shares_of(sole_volumes: [SoleVolume], slabs: [Slab], cell: [Span]) -> Bool {
+  belong_to_slabs(sole_volumes, slabs) and every box: Size {
+    saturated(volume_of_box(sole_volumes, box)) == saturated(slab_share(slabs, cell, box))
   }
 }

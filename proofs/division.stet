@@ -2,7 +2,7 @@
 
 part of division
 
-// What a cell's pieces and cover stand for.
+// What a cell's partial boxes and cover stand for.
 
 spec fn is_short(box: [Span], cell: [Span], axis: Int) -> Bool {
   0 <= axis < min(box.size, cell.size)
@@ -13,22 +13,23 @@ spec fn short_axes_of(box: [Span], cell: [Span]) -> Int {
   range_list(0, cell.size).count(axis => is_short(box, cell, axis))
 }
 
-spec fn is_in_cell(piece: Piece, boxes: [Region], cell: [Span]) -> Bool {
-  piece.box < boxes.size
-    and meets(boxes[piece.box].spans, cell)
-    and piece.short_axes == short_axes_of(boxes[piece.box].spans, cell)
+spec fn is_in_cell(near: NearBox, boxes: [Region], cell: [Span]) -> Bool {
+  near.box < boxes.size
+    and meets(boxes[near.box].spans, cell)
+    and near.short_axes == short_axes_of(boxes[near.box].spans, cell)
 }
 
-spec fn are_in_cell(pieces: [Piece], cover: Cover, boxes: [Region], cell: [Span]) -> Bool {
-  (every piece in pieces { piece.short_axes > 0 and is_in_cell(piece, boxes, cell) })
+spec fn are_in_cell(partial: [NearBox], cover: Cover, boxes: [Region], cell: [Span]) -> Bool {
+  (every near in partial { near.short_axes > 0 and is_in_cell(near, boxes, cell) })
     and cover.depth >= 0
-    and (cover.depth == 0 or is_in_cell(Piece { box: cover.last_box, short_axes: 0 }, boxes, cell))
+    and (cover.depth == 0
+      or is_in_cell(NearBox { box: cover.last_box, short_axes: 0 }, boxes, cell))
 }
 
-// A spot's depth, going by just a cell's pieces and cover.
-spec fn depth_by(pieces: [Piece], cover: Cover, boxes: [Region], spot: [Int]) -> Int {
+// A spot's depth, going by just a cell's partial boxes and cover.
+spec fn depth_by(partial: [NearBox], cover: Cover, boxes: [Region], spot: [Int]) -> Int {
   cover.depth
-    + pieces.count(piece => piece.box < boxes.size and is_inside(spot, boxes[piece.box].spans))
+    + partial.count(near => near.box < boxes.size and is_inside(spot, boxes[near.box].spans))
 }
 
 // No layer is more than the union, and the deepest has some volume.
@@ -43,18 +44,18 @@ spec fn Division.is_sound(self) -> Bool {
     and @slabs.dimensions() == @cell.spans.size
     and @slabs.added.is_empty()
     and @totals.has_sound_layers()
-    and @totals.sole.size == @boxes.all.size
-    and every share in @totals.sole { 0 <= share <= @totals.union }
+    and @totals.shares.size == @boxes.all.size
+    and every share in @totals.shares { 0 <= share <= @totals.union }
 }
 
-// The pieces from `first` on and the cover account for every box that covers any of the cell.
+// The partial boxes from `first` on and the cover account for every box that overlaps the cell.
 spec fn Division.is_at_cell(self, first: Int, cover: Cover) -> Bool {
   @is_sound()
-    and 0 <= first <= @pieces.size
-    and cover.depth + (@pieces.size - first) <= @boxes.all.size <= 1 << 48
-    and are_in_cell(@pieces[first..], cover, @boxes.all, @cell.spans)
+    and 0 <= first <= @partial.size
+    and cover.depth + (@partial.size - first) <= @boxes.all.size <= 1 << 48
+    and are_in_cell(@partial[first..], cover, @boxes.all, @cell.spans)
     and every spot in spots_of(@cell.spans) {
-      depth_by(@pieces[first..], cover, @boxes.all, spot) == depth_at(spot, @boxes.all)
+      depth_by(@partial[first..], cover, @boxes.all, spot) == depth_at(spot, @boxes.all)
     }
 }
 
@@ -67,12 +68,12 @@ spec fn Division.has_counted(self, cell: [Span], start: Division) -> Bool {
   identical(@boxes, start.boxes)
     and @depth_limit == start.depth_limit
     and @cell == start.cell
-    and @pieces == start.pieces
+    and @partial == start.partial
     and @is_sound()
     and @totals.has_layers_added(start.totals, @boxes.all, cell, @depth_limit)
-    and @totals.sole.size == start.totals.sole.size
-    and (@depth_limit == 1 or every box, share in @totals.sole {
-      share == start.totals.sole[box] + exact_share(@boxes.all, cell, box)
+    and @totals.shares.size == start.totals.shares.size
+    and (@depth_limit == 1 or every box, share in @totals.shares {
+      share == start.totals.shares[box] + exact_share(@boxes.all, cell, box)
     })
 }
 
@@ -96,25 +97,25 @@ proof fn factoring_out(box: [Span], cell: [Span]) {
   claim every spot in spots_of(cell) { is_inside(spot, box) }
 }
 
-proof fn keeping(pieces: [Piece], cover: Cover, boxes: [Region], cell: [Span], piece: Piece) {
-  require are_in_cell(pieces, cover, boxes, cell),
-    is_in_cell(piece, boxes, cell),
+proof fn keeping(partial: [NearBox], cover: Cover, boxes: [Region], cell: [Span], near: NearBox) {
+  require are_in_cell(partial, cover, boxes, cell),
+    is_in_cell(near, boxes, cell),
     cover.depth < 1 << 48
 
-  spec after = if piece.short_axes > 0 { pieces + [piece] } else { pieces }
-  spec deeper = if piece.short_axes > 0 {
+  spec after = if near.short_axes > 0 { partial + [near] } else { partial }
+  spec deeper = if near.short_axes > 0 {
     cover
   } else {
-    Cover { depth: cover.depth + 1, last_box: piece.box }
+    Cover { depth: cover.depth + 1, last_box: near.box }
   }
 
   claim are_in_cell(after, deeper, boxes, cell)
   claim every spot in spots_of(cell) {
     depth_by(after, deeper, boxes, spot)
-      == depth_by(pieces, cover, boxes, spot) + Int(is_inside(spot, boxes[piece.box].spans))
+      == depth_by(partial, cover, boxes, spot) + Int(is_inside(spot, boxes[near.box].spans))
   }
 
-  if piece.short_axes <= 0 { factoring_out(boxes[piece.box].spans, cell) }
+  if near.short_axes <= 0 { factoring_out(boxes[near.box].spans, cell) }
 }
 
 // Narrowing a cell on one axis only changes whether a box falls short on that axis.
@@ -136,14 +137,14 @@ proof fn narrowing(box: [Span], cell: [Span], axis: Int, half: Span) {
 
 // A half has only spots of the whole, and whatever spans the whole spans it too.
 proof fn narrowing_cover(
-  pieces: [Piece],
+  partial: [NearBox],
   cover: Cover,
   boxes: [Region],
   cell: [Span],
   axis: Int,
   half: Span,
 ) {
-  require are_in_cell(pieces, cover, boxes, cell),
+  require are_in_cell(partial, cover, boxes, cell),
     0 <= axis < cell.size,
     cell[axis].covers(half),
     not half.is_empty()
@@ -170,7 +171,7 @@ spec fn is_slab_in(slab: Slab, boxes: [Region], cell: [Span]) -> Bool {
 }
 
 proof fn clipping(slab: Slab, boxes: [Region], cell: [Span]) {
-  require is_in_cell(Piece { box: slab.box, short_axes: 1 }, boxes, cell)
+  require is_in_cell(NearBox { box: slab.box, short_axes: 1 }, boxes, cell)
 
   spec box = boxes[slab.box].spans
 
@@ -271,7 +272,7 @@ proof fn alone_under_cover(cover: Cover, boxes: [Region], cell: [Span], box: Int
   }
 }
 
-// A cell whose pieces are all slabs.
+// A cell whose partial boxes are all slabs.
 spec data SlabCell {
   boxes: List<Region>,
   spans: List<Span>,

@@ -344,21 +344,22 @@ proof fn one_more_term(slabs: [Slab], cell: [Span], axis: Int, limit: Int, depth
   )
 }
 
-spec fn is_scaled(scaled: [Patch], patches: [Patch], factor: Int) -> Bool {
-  scaled.size == patches.size and every at, patch in patches {
-    scaled[at].box == patch.box and scaled[at].volume == saturated(patch.volume * factor)
+spec fn is_scaled(scaled: [SoleVolume], sole_volumes: [SoleVolume], factor: Int) -> Bool {
+  scaled.size == sole_volumes.size and every at, sole in sole_volumes {
+    scaled[at].box == sole.box and scaled[at].volume == saturated(sole.volume * factor)
   }
 }
 
-proof fn scaling_adds_up(scaled: [Patch], patches: [Patch], factor: Int, box: Int) {
-  require is_scaled(scaled, patches, factor), factor >= 0
-  decreases patches.size
+proof fn scaling_adds_up(scaled: [SoleVolume], sole_volumes: [SoleVolume], factor: Int, box: Int) {
+  require is_scaled(scaled, sole_volumes, factor), factor >= 0
+  decreases sole_volumes.size
 
-  claim saturated(volume_of_box(scaled, box)) == saturated(volume_of_box(patches, box) * factor)
+  claim saturated(volume_of_box(scaled, box))
+    == saturated(volume_of_box(sole_volumes, box) * factor)
 
-  if patches.size > 0 {
-    last = patches.size - 1
-    scaling_adds_up(scaled[..last], patches[..last], factor, box)
+  if sole_volumes.size > 0 {
+    last = sole_volumes.size - 1
+    scaling_adds_up(scaled[..last], sole_volumes[..last], factor, box)
   }
 }
 
@@ -369,28 +370,29 @@ proof fn shares_with_one_more_axis(
   limit: Int,
   volumes: [Amount],
   lengths: [Amount],
-  before: [Patch],
-  swept: [Patch],
-  patches: [Patch],
+  before: [SoleVolume],
+  swept: [SoleVolume],
+  sole_volumes: [SoleVolume],
 ) {
   require 0 <= axis < cell.size, are_volumes_of(volumes, slabs, cell[..axis], limit)
   require are_lengths_of(lengths, slabs, axis, cell[axis], limit)
-  require are_shares_of(before, slabs, cell[..axis]), are_patches_of(swept, slabs)
+  require are_shares_of(before, slabs, cell[..axis]), belong_to_slabs(swept, slabs)
   require every box: Size {
     volume_of_box(swept, box) == length_alone(slabs, axis, cell[axis].from, cell[axis].to, box)
   }
 
-  require before.size <= patches.size
-  require is_scaled(patches[..before.size], before, lengths[0]),
-    is_scaled(patches[before.size..], swept, volumes[0])
+  require before.size <= sole_volumes.size
+  require is_scaled(sole_volumes[..before.size], before, lengths[0]),
+    is_scaled(sole_volumes[before.size..], swept, volumes[0])
 
-  claim are_shares_of(patches, slabs, cell[..axis + 1])
+  claim are_shares_of(sole_volumes, slabs, cell[..axis + 1])
 
   prove every box: Size {
-    saturated(volume_of_box(patches, box)) == saturated(slab_share(slabs, cell[..axis + 1], box))
+    saturated(volume_of_box(sole_volumes, box))
+      == saturated(slab_share(slabs, cell[..axis + 1], box))
   } by {
-    scaling_adds_up(patches[..before.size], before, lengths[0], box)
-    scaling_adds_up(patches[before.size..], swept, volumes[0], box)
+    scaling_adds_up(sole_volumes[..before.size], before, lengths[0], box)
+    scaling_adds_up(sole_volumes[before.size..], swept, volumes[0], box)
     saturated_product(volume_of_box(before, box), lengths[0])
     alone_on_one_axis(slabs, cell, axis, limit, box)
   }
