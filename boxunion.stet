@@ -350,8 +350,8 @@ fn check_dimensions(boxes: [LabeledBox], expected: Int) fails MixedDimensions {
   }
 }
 
-// A flat box covers nothing, so it doesn't stretch the region. If no box has any volume, the region
-// has none either.
+// An empty box covers nothing, so it doesn't stretch the region. If no box has any volume, the
+// region has none either.
 fn bounding_region(boxes: [LabeledBox], dimensions: Int) -> Region {
   proved require 0 < dimensions <= 1 << 48,
     every box in boxes { box.bounds.spans.size == dimensions }

@@ -5,7 +5,7 @@ part proofs/division
 
 import ./cuts { girth }
 import ./exact { depth_at, exact_layer, exact_share, exact_union, is_alone_at }
-import ./flat_boxes { FlatBoxes }
+import ./packed_boxes { PackedBoxes }
 import ./region { Overflow, Region, Span, exact_volume, is_inside }
 import ./slabs {
   Amount, Slab, Slabs, SoleVolume, are_shares_of, are_volumes_of, boxes_in, counted_depth, depth_in,
@@ -34,7 +34,7 @@ pub data Totals {
 pub spec fn Totals.layer(self, depth: Int) -> Int { @by_depth.get(depth - 1) else 0 }
 
 type Division {
-  boxes: FlatBoxes,
+  boxes: PackedBoxes,
   depth_limit: Int,
   cell: Region,
   totals: Totals,
@@ -67,7 +67,7 @@ pub fn measure(boxes: [read Region], within: Region, depth_limit: Int) -> Totals
   claim terminates
 
   var division = Division {
-    boxes: FlatBoxes(boxes, within.dimensions()),
+    boxes: PackedBoxes(boxes, within.dimensions()),
     depth_limit,
     cell: within,
     slabs: Slabs(within.dimensions()),
@@ -320,7 +320,7 @@ fn Totals.count_shares(
 }
 
 // Adds a box that falls short of the cell on just one axis.
-fn add_slab(edit slabs: Slabs, box: Size, boxes: FlatBoxes, cell: Region) {
+fn add_slab(edit slabs: Slabs, box: Size, boxes: PackedBoxes, cell: Region) {
   proved require slabs.dimensions() == boxes.dimensions == cell.spans.size
   proved require is_in_cell(NearBox { box, short_axes: 1 }, boxes.all, cell.spans)
 

@@ -32,7 +32,7 @@ pub spec fn all_of_space(dimensions: Int) -> [Span] {
   range_list(0, dimensions).map(_ => Span { from: Int.min_value(), to: Int.max_value() })
 }
 
-// A flat box covers nothing, so it can be anywhere.
+// An empty box covers nothing, so it can be anywhere.
 pub spec fn is_around(region: [Span], boxes: [Region]) -> Bool {
   every box in boxes {
     exact_volume(box.spans) == 0 or is_part_of(box.spans, region)

@@ -52,6 +52,7 @@ pub fn Region.new(bounds: [(Int, Int)]) -> Region fails InvalidBounds {
 
 pub fn Region.dimensions(self) -> Int { @spans.size }
 
+// A region or a box is empty if it has no volume, however long its other sides are.
 pub fn Region.is_empty(self) -> Bool { @spans.any(span => span.is_empty()) }
 
 // Whether the region has a spot, which is a unit cube that's named by its lowest corner.
@@ -124,7 +125,7 @@ internal fn Region.wide_volume(self) -> i128? {
     exact_volume(@spans) > i128.max_value()
   }
 
-  // The other sides of a flat region may be too large to multiply.
+  // The other sides of an empty region may be too large to multiply.
   if @is_empty() { return 0 }
 
   var volume: i128 = 1

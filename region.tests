@@ -28,6 +28,6 @@ test "a volume is exact up to the largest Int, and reported beyond it" {
   expect Region([(least, most), (least, most), (least, most)]).volume() fails Overflow {}
 }
 
-test "a flat region has no volume, however long its other sides are" {
+test "an empty region has no volume, however long its other sides are" {
   expect Region([(least, most), (least, most), (least, most), (4, 4)]).volume() == 0
 }

@@ -17,7 +17,7 @@ test "only what's inside the region is counted" {
   expect union_volume(boxes, Region([(3, 3), (0, 9)])) == 0
 }
 
-test "no boxes, or flat ones, have no volume" {
+test "no boxes, or empty ones, have no volume" {
   expect union_volume([]) == 0
   expect union_volume([], Region([(least, most), (least, most)])) == 0
   expect union_volume([box([(least, most), (least, most), (5, 5)])]) == 0
@@ -94,7 +94,7 @@ test "twins contribute nothing alone, even under one label" {
   expect sole_shares(twins).map(share => share.volume) == [0, 0]
 }
 
-test "a flat box has a share of nothing, and doesn't stretch the region" {
+test "an empty box has a share of nothing, and doesn't stretch the region" {
   report = measure([box([(9, 9), (0, 50)]), box([(0, 3), (0, 2)])])
   expect report.within == Region([(0, 3), (0, 2)])
   expect report.shares.map(share => share.volume) == [0, 6]

@@ -60,12 +60,12 @@ test "the space around a cube is six patches" {
   ]
 }
 
-test "twins are different boxes, and a flat box splits nothing" {
+test "twins are different boxes, and an empty box splits nothing" {
   boxes = [
     LabeledBox("a", [(0, 5)]),
     LabeledBox("a", [(5, 9)]),
     LabeledBox("a", [(5, 9)]),
-    LabeledBox("flat", [(3, 3)]),
+    LabeledBox("empty", [(3, 3)]),
     LabeledBox("b", [(12, 14)]),
   ]
 

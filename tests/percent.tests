@@ -47,9 +47,9 @@ test "no boxes cover none of a region" {
 }
 
 test "a region with no volume gives 100" {
-  flat = measure([], Region([(0, 4), (2, 2)]))
-  long_and_flat = measure([], Region([(least, most), (least, most), (least, most), (2, 2)]))
-  for report in [flat, long_and_flat, measure([])] { expect report.percent_covered() == 100 }
+  empty = measure([], Region([(0, 4), (2, 2)]))
+  long_and_empty = measure([], Region([(least, most), (least, most), (least, most), (2, 2)]))
+  for report in [empty, long_and_empty, measure([])] { expect report.percent_covered() == 100 }
 }
 
 test "one spot in nine quintillion can decide the rounding" {

@@ -2,7 +2,7 @@
 
 import ./region { Region, Span }
 
-pub type FlatBoxes {
+pub type PackedBoxes {
   spans: List<Span>,
   pub readonly size: Int,
   pub readonly dimensions: Int,
@@ -10,14 +10,14 @@ pub type FlatBoxes {
 }
   claim every box in @all { box.spans.size == @dimensions }
   claim @size == @all.size
-  claim is_flattened(@spans, @all, @dimensions)
+  claim is_packed(@spans, @all, @dimensions)
 
-pub fn FlatBoxes.new(boxes: [read Region], dimensions: Int) -> FlatBoxes {
+pub fn PackedBoxes.new(boxes: [read Region], dimensions: Int) -> PackedBoxes {
   proved require every box in boxes { box.spans.size == dimensions }
 
   claim result.all == boxes and result.dimensions == dimensions
 
-  FlatBoxes {
+  PackedBoxes {
     spans: boxes.flat_map(box => box.spans),
     size: boxes.size,
     dimensions,
@@ -25,7 +25,7 @@ pub fn FlatBoxes.new(boxes: [read Region], dimensions: Int) -> FlatBoxes {
   }
 }
 
-pub fn FlatBoxes.span(self, box: Int, axis: Int) -> Span {
+pub fn PackedBoxes.span(self, box: Int, axis: Int) -> Span {
   proved require 0 <= box < @size, 0 <= axis < @dimensions
 
   claim result == @all[box].spans[axis]
@@ -35,14 +35,14 @@ pub fn FlatBoxes.span(self, box: Int, axis: Int) -> Span {
 }
 
 // A closure that a claim calls has to have an answer for any arguments, so it can't use `span`.
-pub fn FlatBoxes.get(self, box: Int, axis: Int) -> Span? {
+pub fn PackedBoxes.get(self, box: Int, axis: Int) -> Span? {
   claim result == @all.get(box)?.spans.get(axis)
   claim never panics
 
   if 0 <= box < @size and 0 <= axis < @dimensions { @span(box, axis) } else { none }
 }
 
-spec fn is_flattened(spans: [Span], boxes: [Region], dimensions: Int) -> Bool {
+spec fn is_packed(spans: [Span], boxes: [Region], dimensions: Int) -> Bool {
   opaque
 
   spans.size == boxes.size * dimensions and every index, box in boxes {
