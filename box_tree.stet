@@ -3,6 +3,7 @@
 part proofs/box_tree
 
 import ./cuts
+import ./hull { hull_of }
 import ./region { Region, Span }
 import ./spots { is_part_of, meets }
 
@@ -45,11 +46,7 @@ fn build(take indexes: List<Int>, boxes: [read Region], dimensions: Int, axis: S
   decreases indexes.size
 
   if indexes.size <= leaf_size {
-    var hull = Region { spans: List.filled(dimensions, Span { from: 0, to: 0 }) }
-    for at, index in indexes {
-      hull = if at == 0 { boxes[index] } else { around(hull, boxes[index]) }
-    }
-
+    hull = hull_of(indexes.map(index => boxes[index]), dimensions)
     return Node { hull, contents: :leaf(indexes) }
   }
 
@@ -57,7 +54,7 @@ fn build(take indexes: List<Int>, boxes: [read Region], dimensions: Int, axis: S
   higher = indexes.split_off(indexes.size / 2)
   lower = build(indexes, boxes, dimensions, (axis + 1) % dimensions)
   upper = build(higher, boxes, dimensions, (axis + 1) % dimensions)
-  Node { hull: around(lower.hull, upper.hull), contents: :fork(lower, upper) }
+  Node { hull: hull_of([lower.hull, upper.hull], dimensions), contents: :fork(lower, upper) }
 }
 
 // Sorts on the axis whose turn it is, unless a cut in a plane passes between the boxes. A patch can
@@ -73,21 +70,11 @@ fn sort_for_halving(edit indexes: List<Int>, boxes: [read Region], dimensions: I
   var axis = turn
   if dimensions == 2 {
     members: List<read Region> = indexes.map(index => boxes[index])
-    hull = Region { spans: [side_around(members, 0), side_around(members, 1)] }
-    if cuts.between_boxes(members, hull) is some(cut) { axis = cut.axis }
+    if cuts.between_boxes(members, hull_of(members, 2)) is some(cut) { axis = cut.axis }
   }
 
   // `select_nth` would be quicker, but the prover can't show that it keeps all the items here.
   indexes.sort_with((a, b) => is_lower(boxes[a], boxes[b], axis))
-}
-
-fn side_around(boxes: [read Region], axis: Int) -> Span {
-  var side = boxes[0].spans[axis]
-  for box in boxes {
-    side = Span { from: min(side.from, box.spans[axis].from), to: max(side.to, box.spans[axis].to) }
-  }
-
-  side
 }
 
 // Ties go to the next axis, or the halves of a row of boxes would each reach along all of it.
@@ -103,19 +90,6 @@ fn is_lower(a: Region, b: Region, start: Size) -> Bool {
   }
 
   false
-}
-
-fn around(a: Region, b: Region) -> Region {
-  proved require a.spans.size == b.spans.size
-
-  claim is_part_of(a.spans, result.spans) and is_part_of(b.spans, result.spans)
-
-  Region {
-    spans: List.filled_by(a.dimensions(), axis => Span {
-      from: min(a.spans[axis].from, b.spans[axis].from),
-      to: max(a.spans[axis].to, b.spans[axis].to),
-    }),
-  }
 }
 
 // Returns the positions of the boxes that overlap the window, in no particular order.

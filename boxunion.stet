@@ -15,6 +15,7 @@ import ./exact {
   measure_alike, nothing_is_left_out, union_leaves_the_rest,
 }
 import ./gaps { is_covered }
+import ./hull { hull_of }
 import ./joining { Kind, corner_of, from_any_spot, has_its_corner, is_patch, only_one_patch }
 import ./listing { Depths, corners_of, is_rising, is_wanted }
 import ./region { exact_volume, is_inside }
@@ -338,7 +339,7 @@ internal fn region_to_measure(boxes: [LabeledBox], within: Region?) -> Region
   check_dimensions(boxes, expected)
   if within is some(given) { return given }
 
-  around = bounding_region(boxes, expected)
+  around = default_region(boxes, expected)
   proof nothing_is_left_out(regions_of(boxes), around.spans)
   around
 }
@@ -352,7 +353,7 @@ fn check_dimensions(boxes: [LabeledBox], expected: Int) fails MixedDimensions {
 
 // An empty box covers nothing, so it doesn't stretch the region. If no box has any volume, the
 // region has none either.
-fn bounding_region(boxes: [LabeledBox], dimensions: Int) -> Region {
+fn default_region(boxes: [LabeledBox], dimensions: Int) -> Region {
   proved require 0 < dimensions <= 1 << 48,
     every box in boxes { box.bounds.spans.size == dimensions }
 
@@ -360,29 +361,7 @@ fn bounding_region(boxes: [LabeledBox], dimensions: Int) -> Region {
 
   solid = bounds_of(boxes).filter(box => not box.is_empty())
   prove solid == regions_of(boxes).filter(box => exact_volume(box.spans) > 0)
-  if solid.is_empty() {
-    return Region { spans: List.filled(dimensions, Span { from: 0, to: 0 }) }
-  }
-
-  var around = copy solid[0]
-  for at, box in solid {
-    invariant around.spans.size == dimensions
-    invariant every axis, side in around.spans { is_tight(side, solid[..max(at, 1)], axis) }
-
-    spec before = around.spans
-    for axis, span in box.spans {
-      invariant around.spans.size == dimensions
-      invariant every other, side in around.spans {
-        if other < axis { is_tight(side, solid[..at + 1], other) } else { side == before[other] }
-      }
-
-      side = around.spans[axis]
-      around.spans[axis] = Span { from: min(side.from, span.from), to: max(side.to, span.to) }
-    }
-  }
-
-  prove solid[..solid.size] == solid
-  around
+  hull_of(solid, dimensions)
 }
 
 // The claims are written in terms of these definitions, and those in exact.stet.

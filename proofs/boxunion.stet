@@ -16,15 +16,6 @@ proof fn gap_is_what_is_left(gap: List<Int>?, boxes: [LabeledBox], within: Regio
   }
 }
 
-// On one axis, the side reaches as far as the boxes do, and no further.
-spec fn is_tight(side: Span, boxes: [Region], axis: Int) -> Bool {
-  (every box in boxes {
-    box.spans.get(axis) is some(span) and side.from <= span.from and span.to <= side.to
-  })
-    and (any box in boxes { box.spans.get(axis)?.from == side.from })
-    and any box in boxes { box.spans.get(axis)?.to == side.to }
-}
-
 spec fn boxes_meeting(patch: [Span], boxes: [LabeledBox]) -> [Int] {
   those_meeting(range_list(0, boxes.size), regions_of(boxes), patch)
 }
