@@ -14,11 +14,15 @@ pub fn Cut.halves(self, cell: Region) -> (Region, Region) {
 
   claim never panics
 
-  side = cell.spans[@axis]
-  (
-    cell.with_span(@axis, Span { from: side.from, to: @at }),
-    cell.with_span(@axis, Span { from: @at, to: side.to }),
-  )
+  (lower, upper) = @split(cell.spans[@axis])
+  (cell.with_span(@axis, lower), cell.with_span(@axis, upper))
+}
+
+// The two halves of the cell's side on the cut's own axis.
+pub fn Cut.split(self, side: Span) -> (Span, Span) {
+  proved require side.from < @at < side.to
+
+  (Span { from: side.from, to: @at }, Span { from: @at, to: side.to })
 }
 
 // The sum of a cell's sides, which each cut makes smaller.

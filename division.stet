@@ -171,9 +171,7 @@ fn Division.visit(edit self, first: Int, cover: Cover, start: Int) fails Overflo
     if cuts_slabs or not near.is_slab() { @boxes.get(near.box, axis) } else { none }
   })
 
-  whole = @cell.spans[cut.axis]
-  lower = Span { from: whole.from, to: cut.at }
-  upper = Span { from: cut.at, to: whole.to }
+  (lower, upper) = cut.split(@cell.spans[cut.axis])
   proof halves_add_up(@boxes.all, @cell.spans, @depth_limit, cut.axis, lower, upper)
   @visit_half(first, cover, cut.axis, lower)
   @visit_half(first, cover, cut.axis, upper)
@@ -334,7 +332,7 @@ fn add_slab(edit slabs: Slabs, box: Size, boxes: PackedBoxes, cell: Region) {
     span = boxes.span(box, axis)
     if span.covers(side) { continue }
 
-    clipped = Span { from: max(span.from, side.from), to: min(span.to, side.to) }
+    clipped = span.clipped_to(side)
     proof clipping(Slab { box, axis, span: clipped }, boxes.all, cell.spans)
     return slabs.add(box, axis, clipped)
   }

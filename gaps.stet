@@ -1,5 +1,9 @@
-// Searches a region for a spot that no box covers. It divides space as measuring does, but stops at
-// the first spot that it finds and works out no volumes, so it can't overflow.
+// Finds what the boxes leave uncovered of a cell: `search` stops at the first spot, and `list_all`
+// lists everything. They divide space as measuring does, but work out no volumes, so they can't
+// overflow.
+//
+// Both narrow a cell, and then cut it and go on in each half. They differ in when they have an
+// answer, and in where they cut.
 
 import ./cuts { girth }
 import ./region { Region, Span, is_inside }
@@ -27,20 +31,15 @@ pub fn search(boxes: [read Region], cell: Region, start: Int = 0) -> List<Int>? 
   claim terminates
   decreases girth(cell.spans)
 
-  rest = trim_slabs(boxes, cell)
-  if rest.is_empty() { return none }
+  (rest, near) = try narrow(boxes, cell)
 
-  near = boxes.filter(box => box.overlaps(rest))
-  if near.any(box => box.covers(rest)) { return none }
-
-  corner = rest.spans.map(side => side.from)
+  // One spot will do, so there's no need to wait for a cell that no box overlaps.
+  corner = rest.corner()
   if not near.any(box => box.has(corner)) { return corner }
 
   cut_along = boxes_to_cut_along(near, rest)
   cut = cuts.at_median(cut_along, rest, start, (box, axis) => box.spans.get(axis))
-  side = rest.spans[cut.axis]
-  lower = rest.with_span(cut.axis, Span { from: side.from, to: cut.at })
-  upper = rest.with_span(cut.axis, Span { from: cut.at, to: side.to })
+  (lower, upper) = cut.halves(rest)
   search(near, lower, cut.axis + 1) else search(near, upper, cut.axis + 1)
 }
 
@@ -59,12 +58,8 @@ pub fn list_all(boxes: [read Region], cell: Region, start: Int = 0) -> List<Regi
   claim terminates
   decreases girth(cell.spans)
 
-  rest = trim_slabs(boxes, cell)
-  if rest.is_empty() { return [] }
-
-  near = boxes.filter(box => box.overlaps(rest))
+  (rest, near) = narrow(boxes, cell) else return []
   if near.is_empty() { return [rest] }
-  if near.any(box => box.covers(rest)) { return [] }
 
   // The boxes that are inside another would only break up the gaps around it.
   cut_along: List<read Region> = if holder_of_most(near, rest) is some(holder) {
@@ -76,6 +71,20 @@ pub fn list_all(boxes: [read Region], cell: Region, start: Int = 0) -> List<Regi
   cut = cuts.at_median(cut_along, rest, start, (box, axis) => box.spans.get(axis))
   (lower, upper) = cut.halves(rest)
   list_all(near, lower, cut.axis + 1) + list_all(near, upper, cut.axis + 1)
+}
+
+// Returns the part of the cell that may still have a gap, and the boxes that overlap that part.
+// Returns none if the cell is plainly covered.
+fn narrow(boxes: [read Region], cell: Region) -> (Region, List<read Region>)? {
+  proved require every box in boxes { box.spans.size == cell.spans.size }
+
+  rest = trim_slabs(boxes, cell)
+  if rest.is_empty() { return none }
+
+  near = boxes.filter(box => box.overlaps(rest))
+  if near.any(box => box.covers(rest)) { return none }
+
+  (rest, near)
 }
 
 // Returns the box that covers the most of the cell, if there it holds more than half of the boxes.
