@@ -8,16 +8,16 @@ import ./exact { depth_at, exact_layer, exact_share, exact_union, is_alone_at }
 import ./packed_boxes { PackedBoxes }
 import ./region { Overflow, Region, Span, exact_volume, is_inside }
 import ./slabs {
-  Amount, Slab, Slabs, SoleVolume, are_shares_of, are_volumes_of, boxes_in, counted_depth, depth_in,
-  saturated, slab_layer, slab_share, volume_of_box,
+  Amount, Slab, Slabs, SoleVolume, are_shares_of, are_volumes_of, boxes_in, count_short_axes,
+  counted_depth, depth_in, first_short_axis, is_short, saturated, short_axes_of, slab_layer,
+  slab_share, volume_of_box,
 }
 import ./spots { cut_adds_up, lists_every_spot, meets, spots_of }
 
-// A box that overlaps the current cell, and the number of axes on which it falls short of spanning
-// that cell.
+// A box that overlaps the current cell, and the number of axes on which it's short there.
 type NearBox { box: Size, short_axes: Int }
 
-fn NearBox.is_slab(self) -> Bool { @short_axes == 1 }
+fn NearBox.is_slab(self) -> Bool { @short_axes <= 1 }
 
 // The boxes that span a cell: how many there are, and which one it is if there's only one.
 type Cover { depth: Int = 0, last_box: Size = 0 }
@@ -84,7 +84,7 @@ pub fn measure(boxes: [read Region], within: Region, depth_limit: Int) -> Totals
 
     if not bounds.overlaps(within) { continue }
 
-    near = NearBox { box, short_axes: count_short_axes(bounds, within) }
+    near = NearBox { box, short_axes: count_short_axes(bounds.spans, within.spans) }
     proof keeping(division.partial, cover, boxes, within.spans, near)
     division.keep(near, edit cover)
   }
@@ -92,17 +92,6 @@ pub fn measure(boxes: [read Region], within: Region, depth_limit: Int) -> Totals
   division.visit(0, cover, 0)
   proof unreached_limit(boxes, within.spans, depth_limit)
   division.totals
-}
-
-fn count_short_axes(box: Region, cell: Region) -> Int {
-  proved require box.spans.size == cell.spans.size
-
-  claim result == short_axes_of(box.spans, cell.spans)
-
-  var short_axes = 0
-  for axis, span in box.spans { short_axes += Int(not span.covers(cell.spans[axis])) }
-
-  short_axes
 }
 
 // Adds a box to the current cell's partial ones, or to its cover if the box spans the cell.
@@ -317,7 +306,6 @@ fn Totals.count_shares(
   }
 }
 
-// Adds a box that falls short of the cell on just one axis.
 fn add_slab(edit slabs: Slabs, box: Size, boxes: PackedBoxes, cell: Region) {
   proved require slabs.dimensions() == boxes.dimensions == cell.spans.size
   proved require is_in_cell(NearBox { box, short_axes: 1 }, boxes.all, cell.spans)
@@ -327,15 +315,13 @@ fn add_slab(edit slabs: Slabs, box: Size, boxes: PackedBoxes, cell: Region) {
     and slabs.added == old slabs.added + [slab]
     and slab.box == box
     and is_slab_in(slab, boxes.all, cell.spans)
+  claim never panics
 
-  for axis, side in cell.spans {
-    span = boxes.span(box, axis)
-    if span.covers(side) { continue }
-
-    clipped = span.clipped_to(side)
-    proof clipping(Slab { box, axis, span: clipped }, boxes.all, cell.spans)
-    return slabs.add(box, axis, clipped)
-  }
+  spans = boxes.spans_of(box)
+  axis = first_short_axis(spans, cell.spans)
+  span = spans[axis].clipped_to(cell.spans[axis])
+  proof clipping(Slab { box, axis, span }, boxes.all, cell.spans)
+  slabs.add(box, axis, span)
 }
 
 fn exact(amount: Amount) -> Int fails Overflow { Int.of(amount) else fail Overflow {} }

@@ -7,6 +7,7 @@
 
 import ./cuts { girth }
 import ./region { Region, Span, is_inside }
+import ./slabs { is_slab, is_slab_on }
 import ./spots { meets }
 
 pub spec fn is_covered(spot: [Int], boxes: [read Region]) -> Bool {
@@ -121,17 +122,16 @@ pub fn boxes_to_cut_along(boxes: [read Region], cell: Region) -> List<read Regio
   claim result.is_empty() == boxes.is_empty() and every box in result { boxes.has(box) }
   claim never panics
 
-  if cuts.is_grid(boxes, cell, box => is_any_slab(box, cell), (box, axis) => box.spans.get(axis)) {
-    others = boxes.filter(box => not is_any_slab(box, cell))
+  if cuts.is_grid(boxes, cell, box => is_slab(box, cell), (box, axis) => box.spans.get(axis)) {
+    others = boxes.filter(box => not is_slab(box, cell))
     if not others.is_empty() { return others }
   }
 
   copy boxes
 }
 
-// Raises each of the cell's lower bounds past the slabs that cover it. A slab spans the cell on all
-// the other axes. If every box is one, then what's left is empty or its lowest corner is uncovered,
-// so a grid of slabs is never cut up.
+// Raises each of the cell's lower bounds past the slabs that cover it. If every box is a slab, then
+// what's left is empty or its lowest corner is uncovered, so a grid of slabs is never cut up.
 fn trim_slabs(boxes: [read Region], cell: Region) -> Region {
   proved require every box in boxes { box.spans.size == cell.spans.size }
 
@@ -166,7 +166,7 @@ fn trim_axis(boxes: [read Region], take cell: Region, axis: Int) -> Region {
   claim is_only_trimmed(old cell, result, boxes)
   claim girth(result.spans) <= girth(old cell.spans)
 
-  var slabs = boxes.filter(box => is_slab(box, cell, axis))
+  var slabs = boxes.filter(box => is_slab_on(box, cell, axis))
   slabs.sort_by(slab => slab.spans[axis].from)
 
   side = cell.spans[axis]
@@ -182,12 +182,4 @@ fn trim_axis(boxes: [read Region], take cell: Region, axis: Int) -> Region {
   }
 
   cell.with_span(axis, Span { from, to: side.to })
-}
-
-fn is_slab(box: Region, cell: Region, axis: Int) -> Bool {
-  cell.dimensions().all_below(other => other == axis or box.spans[other].covers(cell.spans[other]))
-}
-
-fn is_any_slab(box: Region, cell: Region) -> Bool {
-  cell.dimensions().any_below(axis => is_slab(box, cell, axis))
 }

@@ -16,7 +16,9 @@ import ./joining {
 }
 import ./region { Region, Span, is_inside }
 import ./shortlist { Shortlist, is_ruled_out }
-import ./slabs { Slab, Slabs, are_volumes_of, counted_depth, depth_in, slab_layer }
+import ./slabs {
+  Slab, Slabs, are_volumes_of, counted_depth, depth_in, first_short_axis, is_slab_on, slab_layer,
+}
 import ./spots { is_part_of, lists_every_spot, meets, spots_of }
 
 // Both ends are included.
@@ -272,7 +274,8 @@ fn Cell.may_have(self, wanted: Depths, boxes: [read Region]) -> Bool {
       }
     }
 
-    if slab_axis(boxes[box], @bounds) is some(axis) {
+    axis = first_short_axis(boxes[box].spans, @bounds.spans)
+    if is_slab_on(boxes[box], @bounds, axis) {
       span = boxes[box].spans[axis].clipped_to(@bounds.spans[axis])
       slabs.add(box, axis, span)
     } else {
@@ -288,30 +291,6 @@ fn Cell.may_have(self, wanted: Depths, boxes: [read Region]) -> Bool {
   slabs.volumes.size.any_below(depth => {
     slabs.volumes[depth] > 0 and least <= depth + others and min(depth, depth_limit) <= greatest
   })
-}
-
-// Returns the axis on which the box falls short of spanning the cell, if there's just one.
-fn slab_axis(box: Region, cell: Region) -> Int? {
-  proved require box.spans.size == cell.spans.size
-
-  claim if result is some(short) {
-    0 <= short < cell.spans.size
-      and every axis, side in cell.spans { axis == short or box.spans[axis].covers(side) }
-  }
-
-  var short: Int? = none
-  for axis, side in cell.spans {
-    invariant every other in 0..axis {
-      short == other or box.spans[other].covers(cell.spans[other])
-    }
-
-    if box.spans[axis].covers(side) { continue }
-    if short is not none { return none }
-
-    short = axis
-  }
-
-  short
 }
 
 // A cell whose spots all have the same boxes can still be in several patches.

@@ -34,6 +34,15 @@ pub fn PackedBoxes.span(self, box: Int, axis: Int) -> Span {
   @spans[box * @dimensions + axis]
 }
 
+pub inline fn PackedBoxes.spans_of(self, box: Int) -> [Span] {
+  proved require 0 <= box < @size
+
+  claim result == @all[box].spans
+  claim never panics
+
+  @spans[box * @dimensions..(box + 1) * @dimensions]
+}
+
 // A closure that a claim calls has to have an answer for any arguments, so it can't use `span`.
 pub fn PackedBoxes.get(self, box: Int, axis: Int) -> Span? {
   claim result == @all.get(box)?.spans.get(axis)

@@ -1,11 +1,52 @@
-// Measures a cell in which every box is a slab, which means that it spans the cell on all axes but
-// one. A spot's depth is then the sum of one depth for each axis, so the axes can be swept one at a
-// time, and the grid that the slabs form never has to be cut up.
+// Tells which boxes are slabs, and measures a cell that has nothing else.
+//
+// A box is short on an axis where it doesn't reach both ends of a cell. It's a slab of that cell if
+// it's short on one axis at most. Among slabs, a spot's depth is the sum of one depth for each
+// axis. So the axes can be swept one at a time, and their grid never has to be cut up.
 
 part proofs/slabs
 
 import ./region { Region, Span, is_inside }
 import ./spots { axes_multiply, lists_every_spot, spots_of }
+
+// Whether the box spans the cell on every axis but this one.
+//
+// A box that spans the whole cell is a slab on every axis. Only `gaps.trim_slabs` meets one, and
+// rightly trims the whole cell away. The other callers have set such boxes aside before they ask.
+pub fn is_slab_on(box: Region, cell: Region, axis: Int) -> Bool {
+  cell.dimensions().all_below(other => other == axis or box.spans[other].covers(cell.spans[other]))
+}
+
+pub fn is_slab(box: Region, cell: Region) -> Bool {
+  is_slab_on(box, cell, first_short_axis(box.spans, cell.spans))
+}
+
+// This is the one axis on which a box can be a slab. If it's short on none, any will do.
+pub inline fn first_short_axis(box: [Span], cell: [Span]) -> Size {
+  require 0 < box.size == cell.size
+
+  claim result < cell.size
+  claim never panics
+
+  for axis, side in cell {
+    if not box[axis].covers(side) { return axis }
+  }
+
+  0
+}
+
+// Measuring starts from this count and keeps it up to date as it cuts, so that it can tell a slab
+// without looking at every axis again.
+pub fn count_short_axes(box: [Span], cell: [Span]) -> Int {
+  proved require box.size == cell.size
+
+  claim result == short_axes_of(box, cell)
+
+  var short_axes = 0
+  for axis, span in box { short_axes += Int(not span.covers(cell[axis])) }
+
+  short_axes
+}
 
 // Where a slab begins (a step of 1) or ends (a step of -1).
 type Edge { at: Int, box: Size, step: Int } where step == 1 or step == -1
@@ -26,7 +67,7 @@ fn scale(edit sole_volumes: [SoleVolume], factor: Amount) {
 
 // One of these serves every cell in turn, so that its lists are only allocated once.
 pub type Slabs {
-  // For each axis, the edges of the slabs that fall short on it.
+  // For each axis, the edges of the slabs that are short on it.
   edges: List<List<Edge>>,
   // Item i is the length of the latest axis that exactly i of its slabs cover.
   lengths: List<Amount> = [],
@@ -201,7 +242,16 @@ fn convolve(a: [Amount], b: [Amount], edit product: List<Amount>) {
 
 // The claims that callers rely on are written in terms of these definitions.
 
-// A box's span on the one axis where it falls short of the cell. Only proofs keep these.
+pub spec fn is_short(box: [Span], cell: [Span], axis: Int) -> Bool {
+  0 <= axis < min(box.size, cell.size)
+    and (cell[axis].from < box[axis].from or box[axis].to < cell[axis].to)
+}
+
+pub spec fn short_axes_of(box: [Span], cell: [Span]) -> Int {
+  range_list(0, cell.size).count(axis => is_short(box, cell, axis))
+}
+
+// A slab's span on the axis where it's short. Only proofs keep these.
 pub data Slab { box: Size, axis: Int, span: Span }
 
 // A spot may have only the first few axes, and is then in none of the slabs of the others.

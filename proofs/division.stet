@@ -4,15 +4,6 @@ part of division
 
 // What a cell's partial boxes and cover stand for.
 
-spec fn is_short(box: [Span], cell: [Span], axis: Int) -> Bool {
-  0 <= axis < min(box.size, cell.size)
-    and (cell[axis].from < box[axis].from or box[axis].to < cell[axis].to)
-}
-
-spec fn short_axes_of(box: [Span], cell: [Span]) -> Int {
-  range_list(0, cell.size).count(axis => is_short(box, cell, axis))
-}
-
 spec fn is_in_cell(near: NearBox, boxes: [Region], cell: [Span]) -> Bool {
   near.box < boxes.size
     and meets(boxes[near.box].spans, cell)
