@@ -2,7 +2,7 @@
 
 part proofs/box_tree
 
-import ./cuts
+import ./choose_cut
 import ./hull { hull_of }
 import ./region { Region, Span }
 import ./spots { is_part_of, meets }
@@ -34,8 +34,8 @@ pub fn BoxTree.new(boxes: [read Region], dimensions: Int) -> BoxTree {
 
 // Halves the boxes on one axis after another.
 // allow(deep-input): each level has half of the boxes.
-fn build(take indexes: List<Int>, boxes: [read Region], dimensions: Int, axis: Size) -> Node {
-  proved require axis < dimensions <= 1 << 48
+fn build(take indexes: List<Int>, boxes: [read Region], dimensions: Int, turn: Size) -> Node {
+  proved require turn < dimensions <= 1 << 48
   proved require every box in boxes { box.spans.size == dimensions }
   proved require every index in indexes { 0 <= index < boxes.size }
 
@@ -50,31 +50,15 @@ fn build(take indexes: List<Int>, boxes: [read Region], dimensions: Int, axis: S
     return Node { hull, contents: :leaf(indexes) }
   }
 
-  sort_for_halving(edit indexes, boxes, dimensions, axis)
-  higher = indexes.split_off(indexes.size / 2)
-  lower = build(indexes, boxes, dimensions, (axis + 1) % dimensions)
-  upper = build(higher, boxes, dimensions, (axis + 1) % dimensions)
-  Node { hull: hull_of([lower.hull, upper.hull], dimensions), contents: :fork(lower, upper) }
-}
-
-// Sorts on the axis whose turn it is, unless a cut in a plane passes between the boxes. A patch can
-// be as long as the region, and a search along it then misses one half's hull.
-fn sort_for_halving(edit indexes: List<Int>, boxes: [read Region], dimensions: Int, turn: Size) {
-  proved require turn < dimensions <= 1 << 48, indexes.size > 0
-  proved require every box in boxes { box.spans.size == dimensions }
-  proved require every index in indexes { 0 <= index < boxes.size }
-
-  claim is_permutation(indexes, old indexes)
-  claim never panics
-
-  var axis = turn
-  if dimensions == 2 {
-    members: List<read Region> = indexes.map(index => boxes[index])
-    if cuts.between_boxes(members, hull_of(members, 2)) is some(cut) { axis = cut.axis }
-  }
+  axis = choose_cut.axis_for_tree(indexes, boxes, dimensions, turn)
 
   // `select_nth` would be quicker, but the prover can't show that it keeps all the items here.
   indexes.sort_with((a, b) => is_lower(boxes[a], boxes[b], axis))
+
+  higher = indexes.split_off(indexes.size / 2)
+  lower = build(indexes, boxes, dimensions, (turn + 1) % dimensions)
+  upper = build(higher, boxes, dimensions, (turn + 1) % dimensions)
+  Node { hull: hull_of([lower.hull, upper.hull], dimensions), contents: :fork(lower, upper) }
 }
 
 // Ties go to the next axis, or the halves of a row of boxes would each reach along all of it.
@@ -83,8 +67,8 @@ fn is_lower(a: Region, b: Region, start: Size) -> Bool {
 
   claim never panics
 
-  for turn in 0..a.dimensions() {
-    axis = (start + turn) % a.dimensions()
+  for step in 0..a.dimensions() {
+    axis = (start + step) % a.dimensions()
     (mine, other) = (a.spans[axis], b.spans[axis])
     if mine != other { return (mine.from, mine.to) < (other.from, other.to) }
   }

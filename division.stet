@@ -3,6 +3,7 @@
 
 part proofs/division
 
+import ./choose_cut
 import ./cuts { girth }
 import ./exact { depth_at, exact_layer, exact_share, exact_union, is_alone_at }
 import ./packed_boxes { PackedBoxes }
@@ -128,11 +129,11 @@ fn Totals.count(edit self, depth: Int, volume: Int) fails Overflow {
   @by_depth[depth - 1] += volume
 }
 
-// Measures the current cell, whose partial boxes start at `first`. If it has to be cut, it's the
-// turn of axis `start`.
+// Measures the current cell, whose partial boxes start at `first`. `turn` is the axis whose turn
+// it is to be cut.
 // allow(deep-input): each cut halves the faces on its axis.
-fn Division.visit(edit self, first: Int, cover: Cover, start: Int) fails Overflow {
-  proved require @is_at_cell(first, cover), 0 <= start < @cell.spans.size
+fn Division.visit(edit self, first: Int, cover: Cover, turn: Int) fails Overflow {
+  proved require @is_at_cell(first, cover), 0 <= turn < @cell.spans.size
 
   claim fails == (old self).overflows_with(old @cell.spans)
   claim if succeeds { @has_counted(@cell.spans, old self) }
@@ -144,21 +145,18 @@ fn Division.visit(edit self, first: Int, cover: Cover, start: Int) fails Overflo
 
   if @partial[first..].all(near => near.is_slab()) { return @count_slabs(first, cover) }
 
-  // A cut along a slab only pays if it may leave a cell at the depth limit, and never in a grid.
-  cuts_slabs = cover.depth + (@partial.size - first) >= @depth_limit
-    and not cuts.is_grid(
-      @partial[first..],
-      @cell,
-      near => near.is_slab(),
-      (near, axis) => @boxes.get(near.box, axis),
-    )
   proof if @partial[first..].first_where(near => not near.is_slab()) is some(near) {
     has_a_face(@boxes.all[near.box].spans, @cell.spans)
   }
 
-  cut = cuts.at_median(@partial[first..], @cell, start, (near, axis) => {
-    if cuts_slabs or not near.is_slab() { @boxes.get(near.box, axis) } else { none }
-  })
+  cut = choose_cut.for_volumes(
+    @partial[first..],
+    @cell,
+    turn,
+    may_reach_depth_limit: cover.depth + (@partial.size - first) >= @depth_limit,
+    is_slab: near => near.is_slab(),
+    span_of: (near, axis) => @boxes.get(near.box, axis),
+  )
 
   (lower, upper) = cut.split(@cell.spans[cut.axis])
   proof halves_add_up(@boxes.all, @cell.spans, @depth_limit, cut.axis, lower, upper)

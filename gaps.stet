@@ -5,21 +5,21 @@
 // Both narrow a cell, and then cut it and go on in each half. They differ in when they have an
 // answer, and in where they cut.
 
+import ./choose_cut
 import ./cuts { girth }
 import ./region { Region, Span, is_inside }
-import ./slabs { is_slab, is_slab_on }
-import ./spots { meets }
+import ./slabs { is_slab_on }
 
 pub spec fn is_covered(spot: [Int], boxes: [read Region]) -> Bool {
   any box in boxes { is_inside(spot, box.spans) }
 }
 
-// Returns an uncovered spot in the cell, or none if it's all covered. If the cell has to be cut,
-// it's the turn of axis `start`.
+// Returns an uncovered spot in the cell, or none if it's all covered. `turn` is the axis whose
+// turn it is to be cut.
 // allow(deep-input): each cut halves the faces on its axis.
-pub fn search(boxes: [read Region], cell: Region, start: Int = 0) -> List<Int>? {
+pub fn search(boxes: [read Region], cell: Region, turn: Int = 0) -> List<Int>? {
   proved require every box in boxes { box.spans.size == cell.spans.size }
-  proved require 0 <= start <= cell.spans.size
+  proved require 0 <= turn < cell.spans.size
 
   claim if result is some(spot) { is_inside(spot, cell.spans) and not is_covered(spot, boxes) }
   claim if result is none {
@@ -38,17 +38,16 @@ pub fn search(boxes: [read Region], cell: Region, start: Int = 0) -> List<Int>? 
   corner = rest.corner()
   if not near.any(box => box.has(corner)) { return corner }
 
-  cut_along = boxes_to_cut_along(near, rest)
-  cut = cuts.at_median(cut_along, rest, start, (box, axis) => box.spans.get(axis))
+  cut = choose_cut.for_one_gap(near, rest, turn)
   (lower, upper) = cut.halves(rest)
-  search(near, lower, cut.axis + 1) else search(near, upper, cut.axis + 1)
+  search(near, lower, cut.next_turn(rest)) else search(near, upper, cut.next_turn(rest))
 }
 
 // Returns all that the boxes leave uncovered of the cell, in parts.
 // allow(deep-input): each cut halves the faces on its axis, or goes along a box that holds most.
-pub fn list_all(boxes: [read Region], cell: Region, start: Int = 0) -> List<Region> {
+pub fn list_all(boxes: [read Region], cell: Region, turn: Int = 0) -> List<Region> {
   proved require every box in boxes { box.spans.size == cell.spans.size }
-  proved require 0 <= start <= cell.spans.size
+  proved require 0 <= turn < cell.spans.size
 
   claim every part in result { part.spans.size == cell.spans.size }
   claim every spot: List<Int> {
@@ -62,16 +61,9 @@ pub fn list_all(boxes: [read Region], cell: Region, start: Int = 0) -> List<Regi
   (rest, near) = narrow(boxes, cell) else return []
   if near.is_empty() { return [rest] }
 
-  // The boxes that are inside another would only break up the gaps around it.
-  cut_along: List<read Region> = if holder_of_most(near, rest) is some(holder) {
-    [holder]
-  } else {
-    boxes_to_cut_along(near, rest)
-  }
-
-  cut = cuts.at_median(cut_along, rest, start, (box, axis) => box.spans.get(axis))
+  cut = choose_cut.for_all_gaps(near, rest, turn)
   (lower, upper) = cut.halves(rest)
-  list_all(near, lower, cut.axis + 1) + list_all(near, upper, cut.axis + 1)
+  list_all(near, lower, cut.next_turn(rest)) + list_all(near, upper, cut.next_turn(rest))
 }
 
 // Returns the part of the cell that may still have a gap, and the boxes that overlap that part.
@@ -86,48 +78,6 @@ fn narrow(boxes: [read Region], cell: Region) -> (Region, List<read Region>)? {
   if near.any(box => box.covers(rest)) { return none }
 
   (rest, near)
-}
-
-// Returns the box that covers the most of the cell, if there it holds more than half of the boxes.
-// Each of them has to overlap the cell.
-fn holder_of_most(boxes: [read Region], cell: Region) -> read Region? {
-  proved require every box in boxes { meets(box.spans, cell.spans) }
-
-  claim if result is some(holder) { boxes.has(holder) }
-  claim never panics
-
-  largest = try boxes.max_by(box => rough_overlap(box, cell))
-  held = boxes.count(box => cell.dimensions().all_below(axis => {
-    largest.spans[axis].covers(box.spans[axis].clipped_to(cell.spans[axis]))
-  }))
-
-  if held > boxes.size / 2 { largest } else { none }
-}
-
-// The volume that they share, as a float so that it can't overflow. It only guides the cuts.
-fn rough_overlap(box: Region, cell: Region) -> F64 {
-  var volume = 1.0
-  for axis, side in cell.spans {
-    span = box.spans[axis].clipped_to(side)
-    volume *= F64(i128(span.to) - span.from)
-  }
-
-  volume
-}
-
-// Leaves out the slabs if they form a grid around other boxes.
-pub fn boxes_to_cut_along(boxes: [read Region], cell: Region) -> List<read Region> {
-  proved require every box in boxes { box.spans.size == cell.spans.size }
-
-  claim result.is_empty() == boxes.is_empty() and every box in result { boxes.has(box) }
-  claim never panics
-
-  if cuts.is_grid(boxes, cell, box => is_slab(box, cell), (box, axis) => box.spans.get(axis)) {
-    others = boxes.filter(box => not is_slab(box, cell))
-    if not others.is_empty() { return others }
-  }
-
-  copy boxes
 }
 
 // Raises each of the cell's lower bounds past the slabs that cover it. If every box is a slab, then

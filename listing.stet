@@ -6,7 +6,8 @@
 part proofs/listing
 
 import ./box_tree { BoxTree }
-import ./cuts { Cut, girth, has_face_inside }
+import ./choose_cut
+import ./cuts { Cut, girth }
 import ./exact { depth_at }
 import ./gaps { is_covered }
 import ./growth { starts_a_patch }
@@ -119,9 +120,11 @@ fn Search.divide(edit self) {
       continue
     }
 
-    cut = @shortlist.cut_through(cell.bounds) else cell.choose_cut(boxes, @found, @shortlist.limit)
+    partial: List<read Region> = cell.partial.map(box => boxes[box])
+    cut = choose_cut.for_patches(partial, cell.patches, @found, cell.bounds, cell.turn, @shortlist)
     (lower, upper) = cut.halves(cell.bounds)
-    (first, second) = (cell.part(lower, boxes, cut.axis + 1), cell.part(upper, boxes, cut.axis + 1))
+    turn = cut.next_turn(cell.bounds)
+    (first, second) = (cell.part(lower, boxes, turn), cell.part(upper, boxes, turn))
     proof after_cutting(before, self, stack, popped, cut, first, second)
     stack.push(second)
     stack.push(first)
@@ -291,40 +294,4 @@ fn Cell.may_have(self, wanted: Depths, boxes: [read Region]) -> Bool {
   slabs.volumes.size.any_below(depth => {
     slabs.volumes[depth] > 0 and least <= depth + others and min(depth, depth_limit) <= greatest
   })
-}
-
-// A cell whose spots all have the same boxes can still be in several patches.
-fn Cell.choose_cut(self, boxes: [read Region], found: [Region], limit: Int) -> Cut {
-  proved require @is_sifted(boxes), @can_be_cut(found), 0 <= @turn <= @bounds.spans.size
-
-  claim result.is_inside(@bounds.spans)
-
-  if @partial.is_empty() {
-    return cuts.at_median(
-      @patches,
-      @bounds,
-      @turn,
-      (patch, axis) => found.get(patch)?.spans.get(axis),
-    )
-  }
-
-  if @cut_between_patches(found) is some(cut) { return cut }
-
-  cut_along = gaps.boxes_to_cut_along(@partial.map(box => boxes[box]), @bounds)
-
-  // Under a small limit, the first axis has to keep its turn, as the order goes by that one.
-  if limit >= cut_along.size and cuts.between_boxes(cut_along, @bounds) is some(cut) { return cut }
-
-  cuts.at_median(cut_along, @bounds, @turn, (box, axis) => box.spans.get(axis))
-}
-
-// In two dimensions, a cut on the first axis may cross every patch in the cell. So where they
-// outnumber the boxes, that turn is spent on parting them. The second axis keeps its own turn, or
-// the boxes might never be halved on it.
-fn Cell.cut_between_patches(self, found: [Region]) -> Cut? {
-  claim if result is some(cut) { cut.is_inside(@bounds.spans) }
-
-  if @bounds.dimensions() != 2 or @turn == 1 or @patches.size <= @partial.size { return none }
-
-  cuts.at_median_on(@patches, @bounds, 1, (patch, axis) => found.get(patch)?.spans.get(axis))
 }

@@ -1,8 +1,5 @@
 // Keeps the lowest corners that a search has found, to tell it which places no longer matter.
 
-import ./cuts { Cut }
-import ./region { Region }
-
 pub type Shortlist {
   pub readonly limit: Int,
   // The last in order is on top.
@@ -65,25 +62,13 @@ pub fn Shortlist.rules_out(self, corner: [Int]) -> Bool {
   last <= corner
 }
 
-// Returns a cut toward parting the spots that are ruled out from the others, if the cell has both.
-// Halving the cell on each axis in turn would search most of it before they were apart.
-pub fn Shortlist.cut_through(self, cell: Region) -> Cut? {
-  proved require every corner in @added { corner.size == cell.spans.size }
-
-  claim if result is some(cut) { cut.is_inside(cell.spans) }
+// Returns the last corner that's kept, once some have been dropped. It's the first spot that's
+// ruled out.
+pub fn Shortlist.cutoff(self) -> [Int]? {
+  claim if result is some(corner) { @added.has(corner) }
   claim never panics
 
-  if not @has_dropped_any { return none }
-
-  last = try @corners.peek()
-  for axis, side in cell.spans {
-    at = last[axis]
-    if not side.has(at) { return none }
-    if side.from < at { return Cut { axis, at } }
-    if at + 1 < side.to { return Cut { axis, at: at + 1 } }
-  }
-
-  none
+  if @has_dropped_any { @corners.peek() } else { none }
 }
 
 proof fn are_ordered(corners: [List<Int>]) { claim is_strict_weak_order(corners, (a, b) => a > b) }

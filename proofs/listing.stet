@@ -73,7 +73,7 @@ spec fn Search.follows(self, start: Search) -> Bool {
 spec fn Search.is_valid(self, cell: Cell) -> Bool {
   is_part_of(cell.bounds.spans, @within.spans)
     and (every side in cell.bounds.spans { side.from < side.to })
-    and 0 <= cell.turn <= cell.bounds.spans.size
+    and 0 <= cell.turn < cell.bounds.spans.size
     and cell.has_depths(@tree.boxes)
     and cell.is_sifted(@tree.boxes)
     and cell.has_patches(@found)
