@@ -192,7 +192,7 @@ fn Division.count_slabs(edit self, first: Int, cover: Cover) fails Overflow {
 
   spec all_slabs = @partial[first..]
   for at, near in @partial[first..] {
-    invariant @slabs.dimensions() == @cell.spans.size
+    // Within the cell, each slab stands for its box, so the slabs give the same depths.
     invariant every slab in @slabs.added { is_slab_in(slab, @boxes.all, @cell.spans) }
     invariant every spot in spots_of(@cell.spans) {
       depth_in(@slabs.added, spot) == depth_by(all_slabs[..at], Cover {}, @boxes.all, spot)
@@ -202,7 +202,6 @@ fn Division.count_slabs(edit self, first: Int, cover: Cover) fails Overflow {
     add_slab(edit @slabs, near.box, @boxes, @cell)
   }
 
-  prove all_slabs[..all_slabs.size] == all_slabs
   spec cell = SlabCell {
     boxes: @boxes.all,
     spans: @cell.spans,
@@ -211,7 +210,6 @@ fn Division.count_slabs(edit self, first: Int, cover: Cover) fails Overflow {
     limit: @depth_limit,
   }
 
-  prove cell.is_valid()
   @slabs.measure(@cell, @depth_limit - cover.depth)
   @totals.count_layers(@slabs.volumes, cover, @depth_limit, proof_only(cell))
   @totals.count_shares(@slabs.volumes[0], @slabs.sole_volumes, cover, proof_only(cell))

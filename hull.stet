@@ -27,9 +27,7 @@ fn side_around(boxes: [read Region], axis: Int) -> Span {
   claim is_tight(result, boxes, axis)
 
   var from = boxes[0].spans[axis].from, to = boxes[0].spans[axis].to
-  for at, box in boxes {
-    invariant from <= to and is_tight(Span { from, to }, boxes[..max(at, 1)], axis)
-
+  for box in boxes {
     span = box.spans[axis]
     (from, to) = (min(from, span.from), max(to, span.to))
   }

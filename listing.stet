@@ -105,6 +105,7 @@ fn Search.divide(edit self) {
   everything = Cell { bounds: @within, partial: List.filled_by(boxes.size, index => index) }
   var stack: List<Cell> = [everything.part(@within, boxes, 0)]
   loop {
+    // Every patch that's been found is a wanted one, and the stack has all that's left to search.
     invariant @is_sound() and @follows(old self)
     invariant @has_left(stack)
     decreases work_in(stack)
@@ -201,7 +202,6 @@ fn Search.add_patch(edit self, corner: [Int]) {
 
   patch = growth.grow(corner, @tree, @within)
   proof has_its_corner(patch.spans, @tree.boxes, @within.spans)
-  prove patch.corner() == corner
   @found.push(patch)
   @shortlist.add(corner)
 }

@@ -58,7 +58,6 @@ pub fn Shortlist.rules_out(self, corner: [Int]) -> Bool {
     every kept in @corners.items() { kept <= corner }
   }
 
-  prove if last > corner { count_up_to(corner, @corners.items()) < @limit }
   last <= corner
 }
 

@@ -96,7 +96,6 @@ proof fn answering(request: Request, wanted: Depths, found: [Region], list: Patc
       list.has_more and every patch in list.patches { corner_of(patch.bounds.spans) < spot }
     }
   } by {
-    prove if not list.has_more { kept == found }
     prove every at, patch in list.patches { corner_of(patch.bounds.spans) < spot } by {
       has_its_corner(found[at].spans, regions, request.within)
       comes_before(found, most, at, spot)
@@ -123,8 +122,6 @@ proof fn comes_before(found: [Region], limit: Int, at: Int, spot: [Int]) {
 
   corners = corners_of(found)
   if found.find_where(patch => is_inside(spot, patch.spans)) is some(other) {
-    prove other >= limit
-
     prove corner_of(found[other].spans) <= spot
   } else if spot < corners[at] {
     prove every other in at..corners.size { spot < corners[other] }

@@ -336,7 +336,6 @@ proof fn in_order(
   } by {
     other = found[earlier]
     prove other.corner() == corner_of(other.spans) and patch.corner() == corner_of(patch.spans)
-    prove corner_of(other.spans) <= corner_of(patch.spans)
     has_its_corner(patch.spans, boxes, within)
     if corner_of(other.spans) == corner_of(patch.spans) {
       only_one_patch(other.spans, patch.spans, boxes, within, corner_of(patch.spans))

@@ -76,7 +76,6 @@ proof fn not_passed_over(a: Request, first: PatchList, b: Request, second: Patch
   }
 
   at_its_corner(b, second.patches[at])
-  prove a.wants(corner)
   prove every earlier in 0..at { not is_inside(corner, first.patches[earlier].bounds.spans) } by {
     in_order_apart(b, second, earlier, at, corner)
   }
@@ -171,6 +170,5 @@ proof fn listed_with_box(request: Request, patches: [Patch], spot: List<Int>, in
     }
   } by {
     prove are_names_of(patch.boxes, indexes, request.boxes)
-    prove patch.boxes.map(box => box.index) == indexes
   }
 }

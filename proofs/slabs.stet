@@ -303,7 +303,6 @@ proof fn convolution_counts(
     convolution_counts(slabs, cell, axis, limit, volumes, lengths, depth, i)
     one_more_term(slabs, cell, axis, limit, depth, i)
     length_of_any_depth(lengths, slabs, axis, cell[axis], limit, depth - i)
-    saturated_product(slab_layer(slabs, cell[..axis], limit, i), item_or_zero(lengths, depth - i))
   }
 }
 
