@@ -14,7 +14,8 @@ import ./spots { is_part_of, meets }
 
 // For measuring, where some box isn't a slab. A cell that has only slabs is measured as it is, so a
 // cut along one only pays if it may leave a half at the depth limit, and never in a grid.
-pub fn for_volumes<T>(
+// It's inline because a call here made measuring a deep pile 3% slower.
+pub inline fn for_volumes<T>(
   boxes: [T],
   cell: Region,
   turn: Int,
